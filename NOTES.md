@@ -1,0 +1,30 @@
+# Notes
+
+## Open questions about the spec
+- **Can an unmarked position be a mate?** We say no. The tree marks its mates and stalemates, so
+  any other position has a legal move, even if none is listed. An unmarked last move fails.
+- **Does "not all listed" promise another move?** We say no: there may be more, or none. So a move
+  with one refutation and an unfinished list of defenses may still be a try.
+- **How far does the intended solution reach?** Only its first move is marked, so we take it to be
+  that move, every defense, and every White move that still mates in time. A slower mate that's
+  in time makes a dual, and so does a choice that follows a dual.
+- **Are there duals if the intended move fails?** We say no, since there's no intended solution.
+  So while that move is undecided, every dual is withheld.
+
+## Rules that must always hold
+1. A problem is called sound only if my intended key forces mate in time against every defense,
+   and no other first move does. Duals don't count against it.
+2. No verdict, class or dual that I'm given can be overturned by exploring the tree further.
+3. A gap that can't matter never blocks an answer. One proven cook settles unsoundness.
+4. Whatever is withheld names every branch that could change it, and no other.
+5. A move is called a try only if exactly one defense defeats it.
+6. A tree that's cut short or contradicts itself is refused, and never audited.
+
+## Other rules
+- A mate in fewer moves than stated is in time, for a key and for a cook.
+- A stalemate of either side, or a mate of White, is a failure for White.
+- A first move that stalemates isn't a try, since no defense defeats it.
+- In a mate in 1, every reply defeats a move that doesn't mate. With only one reply, it's a try.
+- An intended move that fails is classed like any other failing move, so it may be a try.
+- Moves beyond the stated number have to be well formed, and are otherwise ignored.
+- Labels are compared byte for byte, and mean nothing: `Qh7#` is a mate only if it's marked as one.
