@@ -1,0 +1,85 @@
+// Reads a problem from text:
+//
+//     problem  = "mate" "in" NUMBER "intended" LABEL position
+//     position = "mate" | "stalemate" | "all" "{" move* "}" | "some" "{" move* "}"
+//     move     = LABEL position
+//
+// No mark has a default and every list is closed, so a forgotten word or a file that was cut short
+// is an error, and can't pass for a complete analysis.
+import scan { ParseError, Scanner }
+import ./tree { MateIn, Move, Position, Problem }
+
+// The most half-moves in one line of play. Reading and auditing recurse once for each, and this
+// many fit on the stack. It allows a mate in 2,000.
+pub const max_line_length = 4000
+
+const word_ends = ascii_set(" \t\r\n\u{b}\u{c}\{}")
+
+// `at` is the word's byte offset. `text` is empty at a brace and at the end of the input.
+data Word { text: Str, at: Size }
+
+// Fails with a ParseError, which has the line and the column.
+pub fn parse(text: Str) -> Problem {
+  var input = scan.new(text.trim_prefix("\u{feff}"), scan.Comments { line: "//" })
+  mate_in = parse_stipulation(edit input)
+  expect_word(edit input, "intended")
+  intended = parse_label(edit input, "expected the intended first move")
+  start = parse_position(edit input) catch TooDeep(_) {
+    fail input.error("a line of play is longer than {max_line_length} half-moves")
+  }
+
+  input.expect_end()
+  Problem.new(mate_in, start, intended.text) catch e { fail input.error_at(intended.at, e.text()) }
+}
+
+fn parse_stipulation(edit input: Scanner) -> MateIn {
+  expect_word(edit input, "mate")
+  expect_word(edit input, "in")
+  word = next_word(edit input)
+  if word.text.parse_digits(10) is some(number) and MateIn.of(number) is some(mate_in) {
+    return mate_in
+  }
+
+  fail input.error_at(word.at, "expected a number of moves from 1 to {Int.max_value()}")
+}
+
+fn parse_position(edit input: Scanner) -> Position {
+  max_depth max_line_length + 1
+
+  mark = next_word(edit input)
+  is_complete = match mark.text {
+    "mate" => return Position.mate()
+    "stalemate" => return Position.stalemate()
+    "all" => true
+    "some" => false
+    else => fail input.error_at(mark.at, "expected mate, stalemate, all or some")
+  }
+
+  input.expect_token("\{")
+  var moves = List<Move>()
+  while not input.eat_token("}") {
+    label = parse_label(edit input, "expected a move or }")
+    moves.push(Move { label: label.text, after: parse_position(edit input) })
+  }
+
+  (if is_complete { Position.complete(moves) } else { Position.partial(moves) }) catch e {
+    fail input.error_at(mark.at, e.text())
+  }
+}
+
+fn parse_label(edit input: Scanner, complaint: Str) -> Word {
+  label = next_word(edit input)
+  if label.text.is_empty() { fail input.error(complaint) }
+  label
+}
+
+fn expect_word(edit input: Scanner, expected: Str) {
+  word = next_word(edit input)
+  if word.text != expected { fail input.error_at(word.at, "expected the word {expected}") }
+}
+
+fn next_word(edit input: Scanner) -> Word {
+  _ = input.skip_to_token()
+  at = input.offset()
+  Word { text: input.eat_until_one_of(word_ends), at }
+}

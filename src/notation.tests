@@ -1,0 +1,71 @@
+const sample = `mate in 2 intended Qh5 all { Qh5 some { Kg8 all { Qf7 mate } } Qa1 stalemate }`
+
+fn refusal(text: Str) -> Text {
+  _ = parse(text) catch e { return "{e.line}:{e.column} {e.message}" }
+  "accepted"
+}
+
+test "a problem is read with each of its marks" {
+  problem = parse(sample)
+  reply = Move {
+    label: "Kg8",
+    after: Position.complete([Move { label: "Qf7", after: Position.mate() }]),
+  }
+
+  expect problem.mate_in == 2 and problem.intended == 0
+  expect problem.start == Position.complete([
+    Move { label: "Qh5", after: Position.partial([reply]) },
+    Move { label: "Qa1", after: Position.stalemate() },
+  ])
+}
+
+test "layout, comments and a byte-order mark change nothing" {
+  text = "\u{feff}// No. 1\r\nmate in 2\r\nintended Qh5\r\nall\{\tQh5 some\{ // a note }\n"
+    + "Kg8 all\{Qf7 mate}}Qa1 stalemate}\n// the end"
+  expect parse(text) == parse(sample)
+}
+
+test "any word is a label" {
+  label = each("O-O-O", "e8=Q#", "♘f3", "Kg8/Kh8", "mate", "all")
+  expect parse("mate in 1 intended {label} all \{ {label} mate }").start.moves[0].label == label
+}
+
+test "a mistake is refused with its place" {
+  expect refusal("") == "1:1 expected the word mate"
+  expect refusal(`mate in 1 all { a mate }`) == "1:11 expected the word intended"
+  expect refusal(`mate in 1 intended {`) == "1:20 expected the intended first move"
+  expect refusal("mate in 1 intended a\nall \{ a }") == "2:9 expected mate, stalemate, all or some"
+  expect refusal(`mate in 1 intended a all { a mate { b mate } }`) == "1:35 expected a move or }"
+  expect refusal(`mate in 1 intended a all { a mate } b mate`).starts_with("1:37 ")
+  expect refusal("mate in {each("0", "-1", "two", "9223372036854775808")} intended a")
+    == "1:9 expected a number of moves from 1 to 9223372036854775807"
+}
+
+test "a tree that contradicts itself is refused with its place" {
+  expect refusal(`mate in 1 intended a all { a all {} }`)
+    == "1:30 a position with no legal moves has to be marked mate or stalemate"
+  expect refusal(`mate in 1 intended a all { a mate a mate }`)
+    == "1:22 a is listed twice in one position"
+  expect refusal(`mate in 1 intended b some { a mate }`)
+    == "1:20 the intended move b isn't among the first moves"
+}
+
+test "a text that's cut short anywhere is refused" {
+  expect parse(sample.first_bytes(each(0..sample.size))) fails ParseError { .. }
+}
+
+test "damaged text is read or refused, without a panic or a hang" (at: u8, new_byte: u8) {
+  var bytes = copy sample.bytes
+  bytes[Int(at) % bytes.size] = new_byte
+  _ = refusal(bytes.utf8_lossy())
+}
+
+fn one_line(half_moves: Int) -> Text {
+  "mate in 1 intended a {`all { a `.repeat(half_moves)} mate {"}".repeat(half_moves)}"
+}
+
+test "a line of play may be as long as the limit, and no longer" {
+  expect refusal(one_line(max_line_length)) == "accepted"
+  expect refusal(one_line(max_line_length + 1))
+    .ends_with("a line of play is longer than 4000 half-moves")
+}
