@@ -1,0 +1,37 @@
+import ./notation
+
+// Audits a mate in 2 whose intended key is K.
+fn verdict(start: Str) -> Soundness {
+  audit(notation.parse("mate in 2 intended K {start}")).soundness
+}
+
+test "a problem is sound if the intended key works and nothing else does" {
+  expect verdict(`all { A stalemate K all { a all { B mate } } }`) == :sound
+}
+
+test "a dual doesn't make a problem unsound" {
+  expect verdict(`all { K all { a all { B mate C mate } } }`) == :sound
+}
+
+test "one proven cook settles unsoundness" {
+  expect verdict(`some { K some {} A some {} B mate }`) == :unsound
+}
+
+test "so does one refutation of the intended key" {
+  expect verdict(`some { K some { a mate } A some {} }`) == :unsound
+}
+
+test "a possible cook or refutation withholds the verdict" {
+  expect verdict(`some { K mate }`) == :withheld([Gap { line: [], side: :white }])
+  expect verdict(`all { K mate A all { a some {} } }`)
+    == :withheld([Gap { line: ["A", "a"], side: :white }])
+  expect verdict(`all { K some { a all { B mate } } }`)
+    == :withheld([Gap { line: ["K"], side: :black }])
+}
+
+test "a move whose class is withheld doesn't block the verdict if it's refuted" {
+  found = audit(notation.parse(`mate in 2 intended K all { K mate A some { a mate } }`))
+  expect found.soundness == :sound
+  expect found.first_moves[0].class == :settled(:key)
+  expect found.first_moves[1].class is :withheld(_, _)
+}
