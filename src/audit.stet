@@ -1,5 +1,6 @@
 // The library's entry point: `audit` says all that a problem's tree settles, and withholds the
 // rest.
+import ./duals { Duals }
 import ./first_moves { FirstMove }
 import ./forcing { Gap, Turn, open_gaps }
 import ./tree { Problem }
@@ -12,6 +13,7 @@ pub data Audit {
   first_moves: List<FirstMove>,
   // If this is true there may be more cooks and tries, among first moves that aren't listed.
   may_have_other_first_moves: Bool,
+  duals: Duals,
 }
 
 pub fn audit(problem: Problem) -> Audit {
@@ -23,6 +25,7 @@ pub fn audit(problem: Problem) -> Audit {
       at => first_moves.classify(problem.start.moves[at], at == problem.intended, turn),
     ),
     may_have_other_first_moves: problem.start.mark is :partial,
+    duals: duals.find(problem),
   }
 }
 
