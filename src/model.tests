@@ -1,0 +1,236 @@
+// Checks the audit against brute force. The model fills a tree's gaps in every way that could make
+// a difference, and judges each finished game by the spec's words. What all of them agree on has to
+// be settled, and the rest has to be withheld, naming just the gaps whose filling changes it.
+import random
+import ./audit
+import ./duals { Dual }
+import ./first_moves { Class }
+import ./forcing { Gap, Line, Side }
+import ./tree { Move, Position, Problem }
+
+// A position of a fully explored game, and the move that led to it. One with no replies is a mate
+// or a stalemate.
+data Game { label: Text, is_mate: Bool = false, replies: List<Game> = [] }
+
+// Does this White move force mate within `n` moves, counting itself?
+fn wins(move: Game, n: Int) -> Bool {
+  n >= 1 and (move.is_mate or (move.replies.size > 0 and refutations(move, n).is_empty()))
+}
+
+fn refutations(move: Game, n: Int) -> List<Text> {
+  move.replies
+    .filter(defense => not defense.replies.any(next => wins(next, n - 1)))
+    .map(defense => defense.label)
+}
+
+fn class_of(move: Game, n: Int, intended: Str) -> Class {
+  if wins(move, n) {
+    return if move.label == intended { :key } else { :cook }
+  }
+
+  if refutations(move, n).size == 1 { :try } else { :failure }
+}
+
+fn is_sound(game: Game, n: Int, intended: Str) -> Bool {
+  classes = game.replies.map(move => class_of(move, n, intended))
+  classes.has(:key) and not classes.has(:cook)
+}
+
+fn duals_after(move: Game, n: Int, line: Line) -> List<Dual> {
+  var found = List<Dual>()
+  if not wins(move, n) { return found }
+  for defense in move.replies {
+    here: Line = line + [move.label, defense.label]
+    winners = defense.replies.filter(next => wins(next, n - 1))
+    if winners.size > 1 {
+      found.push(Dual { line: here, moves: winners.map(next => next.label) })
+    }
+
+    for next in winners { found.append(duals_after(next, n - 1, here)) }
+  }
+
+  found
+}
+
+fn mate(label: Str) -> Game { Game { label, is_mate: true } }
+
+// The moves that a gap may turn out to hold. The first choice is the least that it can.
+fn fillings(side: Side, has_listed_moves: Bool) -> List<List<Game>> {
+  harmless = match side {
+    :white => Game { label: "stalemates" }
+    :black => Game { label: "loses", replies: [mate("x")] }
+  }
+
+  var choices: List<List<Game>> = [[], [mate("x")], [mate("x"), mate("y")]]
+  if not has_listed_moves { choices[0].push(harmless) }
+  if side is :black {
+    choices.push([Game { label: "allows", replies: [mate("x"), mate("y")] }])
+  }
+
+  choices
+}
+
+fn other(side: Side) -> Side {
+  if side is :white { :black } else { :white }
+}
+
+data Hole { gap: Gap, fillings: List<List<Game>> }
+
+// Lists every gap, whether it matters or not, with a position's own before those below it.
+fn holes_in(position: Position, side: Side, line: Line) -> List<Hole> {
+  below = position.moves.flat_map(move => holes_in(move.after, other(side), line + [move.label]))
+  if position.mark is not :partial { return below }
+  [Hole { gap: Gap { line, side }, fillings: fillings(side, position.moves.size > 0) }] + below
+}
+
+// Takes the moves for each gap from `extras`, in the order of `holes_in`.
+fn filled(label: Str, position: Position, edit extras: List<List<Game>>) -> Game {
+  extra: List<Game> = if position.mark is :partial { extras.remove(0) } else { [] }
+  var replies = List<Game>()
+  for move in position.moves { replies.push(filled(move.label, move.after, edit extras)) }
+  Game { label, is_mate: position.mark is :mate, replies: replies + extra }
+}
+
+// Game number i has filling `i / stride % choices` in each hole.
+data Futures { holes: List<Hole>, strides: List<Int>, games: List<Game> }
+
+fn futures_of(start: Position) -> Futures {
+  holes = holes_in(start, :white, [])
+  var strides = List<Int>(), count = 1
+  for hole in holes {
+    strides.push(count)
+    count *= hole.fillings.size
+  }
+
+  games = List.filled_by(count, i => {
+    var extras = List<List<Game>>()
+    for at, hole in holes {
+      extras.push(hole.fillings[i / strides[at] % hole.fillings.size])
+    }
+
+    filled("", start, edit extras)
+  })
+
+  Futures { holes, strides, games }
+}
+
+// `outcomes` has one for each game. Returns the gaps that can change it, all else being equal.
+fn Futures.deciding<T: Equal>(self, outcomes: [T]) -> List<Gap> {
+  var gaps = List<Gap>()
+  for at, hole in @holes {
+    for i, outcome in outcomes {
+      choice = i / @strides[at] % hole.fillings.size
+      if outcome != outcomes[i - choice * @strides[at]] { gaps.push_unique(hole.gap) }
+    }
+  }
+
+  gaps
+}
+
+// The moves that are winning choices after `line` in each of the lists of duals.
+fn common_choices(line: Line, lists: [List<Dual>]) -> List<Text> {
+  first = lists[0].first_where(dual => dual.line == line) else return []
+  first.moves.filter(move => {
+    lists.all(list => list.any(dual => dual.line == line and dual.moves.has(move)))
+  })
+}
+
+fn check_against_model(problem: Problem) {
+  found = audit.audit(problem)
+  futures = futures_of(problem.start)
+  n = problem.mate_in
+  intended = problem.start.moves[problem.intended].label
+
+  verdicts = futures.games.map(game => is_sound(game, n, intended))
+  expect found.soundness
+    == if not verdicts.has(false) {
+      :sound
+    } else if not verdicts.has(true) {
+      :unsound
+    } else {
+      :withheld(futures.deciding(verdicts))
+    }
+
+  expect found.first_moves.map(move => move.label) == problem.start.moves.map(move => move.label)
+  expect found.may_have_other_first_moves
+    == futures.games.any(game => game.replies.size > found.first_moves.size)
+  for at, move in found.first_moves {
+    classes = futures.games.map(game => class_of(game.replies[at], n, intended))
+    possible = Class.all.filter(class => classes.has(class))
+    expect move.class
+      == if possible is [class] {
+        :settled(class)
+      } else {
+        :withheld(possible, futures.deciding(classes))
+      }
+
+    won = futures.games.map(game => wins(game.replies[at], n))
+    expect move.forces_mate
+      == if not won.has(false) { :yes } else if won.has(true) { :unknown } else { :no }
+    expect move.is_intended == (move.label == intended)
+
+    lists = futures.games.map(game => refutations(game.replies[at], n))
+    listed = problem.start.moves[at].after.moves.map(defense => defense.label)
+    expect move.refutations == listed.filter(label => lists.all(list => list.has(label)))
+  }
+
+  lists = futures.games.map(game => duals_after(game.replies[problem.intended], n, []))
+  expect found.duals.gaps == futures.deciding(lists)
+  expect found.duals.proven
+    == lists[0]
+      .map(dual => Dual { line: dual.line, moves: common_choices(dual.line, lists) })
+      .filter(dual => dual.moves.size > 1)
+}
+
+// Favors White, so that long solutions and duals are common. `gaps_left` keeps the brute force
+// small.
+fn random_position(edit rng: random.Rng, side: Side, depth: Int, edit gaps_left: Int) -> Position {
+  if depth == 0 or rng.below(10) < if side is :black { 4 } else { 1 } {
+    if gaps_left > 0 and rng.below(6) == 0 {
+      gaps_left -= 1
+      return Position.partial([])
+    }
+
+    return if rng.below(5) == 0 { Position.stalemate() } else { Position.mate() }
+  }
+
+  random_choice(edit rng, side, depth, edit gaps_left)
+}
+
+fn random_choice(edit rng: random.Rng, side: Side, depth: Int, edit gaps_left: Int) -> Position {
+  is_partial = gaps_left > 0 and rng.below(4) == 0
+  if is_partial { gaps_left -= 1 }
+
+  var moves = List<Move>()
+  for at in 0..=rng.below(3) {
+    after = random_position(edit rng, other(side), depth - 1, edit gaps_left)
+    moves.push(Move { label: "m{at}", after })
+  }
+
+  if is_partial { Position.partial(moves) } else { Position.complete(moves) }
+}
+
+test "the audit settles just what every way of filling the gaps agrees on" {
+  var rng = random.new(1), seen = Set<Text>()
+  for _ in 0..2000 {
+    var gaps_left = rng.below(5)
+    start = random_choice(edit rng, :white, 1 + rng.below(6), edit gaps_left)
+    problem = Problem.new(1 + rng.below(3), start, "m{rng.below(start.moves.size)}")
+    check_against_model(problem)
+    seen.extend(features(audit.audit(problem)))
+  }
+
+  // The trees have to reach all 3 verdicts, 4 classes, 5 withheld mixes and 4 states of the duals.
+  expect seen.size == 16
+}
+
+fn features(found: audit.Audit) -> List<Text> {
+  var names = found.first_moves.map(move => match move.class {
+    :settled(class) => "{class}"
+    :withheld(possible, _) => "{possible}"
+  })
+
+  names.push(if found.soundness is :withheld(_) { "withheld" } else { "{found.soundness}" })
+  names.push("duals {found.duals.proven.is_empty()} {found.duals.gaps.is_empty()}")
+  names
+}
