@@ -2,7 +2,7 @@
 // rest.
 import ./duals { Duals }
 import ./first_moves { FirstMove }
-import ./forcing { Gap, Turn, open_gaps }
+import ./forcing { Analysis, Gap, Turn }
 import ./tree { Problem }
 
 pub type Soundness = sound | unsound | withheld(gaps: List<Gap>)
@@ -17,28 +17,27 @@ pub data Audit {
 }
 
 pub fn audit(problem: Problem) -> Audit {
-  turn = Turn.first(problem.mate_in).next()
+  start = forcing.analyze(problem.start, Turn.first(problem.mate_in))
   Audit {
-    soundness: soundness(problem),
+    soundness: soundness(start, problem.intended),
     first_moves: List.filled_by(
-      problem.start.moves.size,
-      at => first_moves.classify(problem.start.moves[at], at == problem.intended, turn),
+      start.moves.size,
+      at => first_moves.classify(start.moves[at], at == problem.intended),
     ),
-    may_have_other_first_moves: problem.start.mark is :partial,
-    duals: duals.find(problem),
+    may_have_other_first_moves: start.mark is :partial,
+    duals: duals.find(start.moves[problem.intended]),
   }
 }
 
-fn soundness(problem: Problem) -> Soundness {
-  turn = Turn.first(problem.mate_in)
-  var is_open = problem.start.mark is :partial
-  for at, move in problem.start.moves {
-    match forcing.forces_mate(move.after, turn.next()) {
-      :yes => if at != problem.intended { return :unsound }
-      :no => if at == problem.intended { return :unsound }
+fn soundness(start: Analysis, intended: Size) -> Soundness {
+  var is_open = start.mark is :partial
+  for at, move in start.moves {
+    match move.after.forces_mate {
+      :yes => if at != intended { return :unsound }
+      :no => if at == intended { return :unsound }
       :unknown => is_open = true
     }
   }
 
-  if is_open { :withheld(open_gaps(problem.start, turn, [])) } else { :sound }
+  if is_open { :withheld(start.open_gaps([])) } else { :sound }
 }

@@ -1,7 +1,6 @@
 // Finds the duals in the intended solution: the intended key, every defense, and every White move
 // that still mates in time.
-import ./forcing { Gap, Line, Turn, forces_mate }
-import ./tree { Move, Position, Problem }
+import ./forcing { Analysis, Branch, Gap, Line }
 
 // At the end of `line`, each of `moves` is proven to win, and there are at least two.
 pub data Dual { line: Line, moves: List<Text> }
@@ -12,39 +11,34 @@ pub data Duals {
   gaps: List<Gap> = [],
 }
 
-pub fn find(problem: Problem) -> Duals {
+pub fn find(intended: Branch) -> Duals {
   var search = Search {}
-  search.follow(problem.start.moves[problem.intended], Turn.first(problem.mate_in).next(), true)
+  search.follow(intended, is_certain: true)
   search.found
 }
 
 type Search { line: Line = [], found: Duals = Duals {} }
 
-// Follows a move for as long as it may be part of the solution. `turn` is the one after the move,
-// and `is_certain` says that the position before it is proven to be in the solution.
-fn Search.follow(edit self, move: Move, turn: Turn, is_certain: Bool) {
-  answer = forces_mate(move.after, turn)
-  if answer is :no { return }
+// Follows a move if it may be part of the solution. `is_certain` says that the position before it
+// is proven to be in the solution.
+fn Search.follow(edit self, move: Branch, is_certain: Bool) {
+  if move.after.forces_mate is :no { return }
 
   @line.push(move.label)
-  @visit(move.after, turn, is_certain and answer is :yes)
+  @visit(move.after, is_certain and move.after.forces_mate is :yes)
   _ = @line.pop()
 }
 
-fn Search.visit(edit self, position: Position, turn: Turn, is_certain: Bool) {
+fn Search.visit(edit self, position: Analysis, is_certain: Bool) {
   // An unlisted White move may win too, and an unlisted defense may allow two mates.
-  if position.mark is :partial { @found.gaps.push(Gap { line: @line, side: turn.side }) }
+  if position.mark is :partial {
+    @found.gaps.push(Gap { line: @line, side: position.turn.side })
+  }
 
-  if is_certain and turn.side is :white {
-    moves = winning_moves(position, turn)
+  if is_certain and position.turn.side is :white {
+    moves = position.labels_with(:yes)
     if moves.size >= 2 { @found.proven.push(Dual { line: @line, moves }) }
   }
 
-  for move in position.moves { @follow(move, turn.next(), is_certain) }
-}
-
-fn winning_moves(position: Position, turn: Turn) -> List<Text> {
-  position.moves.filter_map(move => {
-    if forces_mate(move.after, turn.next()) is :yes { move.label } else { none }
-  })
+  for move in position.moves { @follow(move, is_certain) }
 }

@@ -1,10 +1,11 @@
+import ./audit
 import ./notation
 
 // The duals of a problem whose intended key K leads to this position. It also has a cook with a
 // dual, which is never part of the intended solution.
 fn duals_after_key(mate_in: Int, position: Str) -> Duals {
   cook = `Z all { z some { X mate Y mate } }`
-  find(notation.parse("mate in {mate_in} intended K all \{ {cook} K {position} }"))
+  audit.audit(notation.parse("mate in {mate_in} intended K all \{ {cook} K {position} }")).duals
 }
 
 test "two winning moves after a defense are a dual" {

@@ -1,6 +1,5 @@
 // Classifies White's first moves by how many defenses defeat each.
-import ./forcing { Answer, Gap, Turn, forces_mate, open_gaps }
-import ./tree { Move, Position }
+import ./forcing { Analysis, Answer, Branch, Gap }
 
 pub type Class =
   | key      // The intended move, and it forces mate in time.
@@ -20,42 +19,35 @@ pub data FirstMove {
   refutations: List<Text>,
 }
 
-// `turn` is Black's, after the move.
-pub fn classify(move: Move, is_intended: Bool, turn: Turn) -> FirstMove {
-  possible = possible_classes(move.after, is_intended, turn)
+pub fn classify(move: Branch, is_intended: Bool) -> FirstMove {
+  possible = possible_classes(move.after, is_intended)
   FirstMove {
     label: move.label,
     is_intended,
-    forces_mate: forces_mate(move.after, turn),
+    forces_mate: move.after.forces_mate,
     class: if possible is [class] {
       :settled(class)
     } else {
-      :withheld(possible, open_gaps(move.after, turn, [move.label]))
+      :withheld(possible, move.after.open_gaps([move.label]))
     },
-    refutations: move.after.moves.filter_map(defense => {
-      if forces_mate(defense.after, turn.next()) is :no { defense.label } else { none }
-    }),
+    refutations: move.after.labels_with(:no),
   }
 }
 
 // Returns each class that some way of filling the gaps would give the move.
-fn possible_classes(after: Position, is_intended: Bool, turn: Turn) -> List<Class> {
+fn possible_classes(after: Analysis, is_intended: Bool) -> List<Class> {
   if after.mark is :stalemate { return [:failure] }
 
-  answers = after.moves.map(defense => forces_mate(defense.after, turn.next()))
-  proven = answers.count(answer => answer is :no)
-  undecided = answers.count(answer => answer is :unknown)
-
-  // With no White move left, any defense refutes, and there's one even if none is listed.
-  fewest = if turn.moves_left <= 0 and after.mark is :partial { max(proven, 1) } else { proven }
+  proven = after.moves.count(defense => defense.after.forces_mate is :no)
+  possible = after.moves.count(defense => defense.after.forces_mate is not :yes)
   may_have_more = after.mark is :partial
 
   var classes = List<Class>()
-  if fewest == 0 {
+  if after.forces_mate is not :no {
     classes.push(if is_intended { :key } else { :cook })
   }
 
-  if fewest <= 1 and (may_have_more or proven + undecided >= 1) { classes.push(:try) }
-  if may_have_more or proven + undecided >= 2 { classes.push(:failure) }
+  if proven <= 1 and (may_have_more or possible >= 1) { classes.push(:try) }
+  if may_have_more or possible >= 2 { classes.push(:failure) }
   classes
 }

@@ -1,17 +1,20 @@
+import ./forcing { Turn, analyze }
 import ./notation
+import ./tree { Position }
 
 // Classifies an unintended first move K, which leads to this position.
 fn classified(mate_in: Int, position: Str) -> FirstMove {
   problem = notation.parse("mate in {mate_in} intended K all \{ K {position} }")
-  classify(problem.start.moves[0], false, Turn.first(mate_in).next())
+  classify(analyze(problem.start, Turn.first(mate_in)).moves[0], false)
 }
 
 const after_k: Gap = Gap { line: ["K"], side: :black }
 
 test "a move that forces mate is the key if it's intended, and otherwise a cook" {
-  move = Move { label: "K", after: Position.mate() }
-  expect classify(move, true, Turn.first(2).next()).class == :settled(:key)
-  expect classify(move, false, Turn.first(2).next()).class == :settled(:cook)
+  mate = Position.mate()
+  move = Branch { label: "K", after: analyze(mate, Turn.first(2).next()) }
+  expect classify(move, true).class == :settled(:key)
+  expect classify(move, false).class == :settled(:cook)
 }
 
 test "a try has exactly one refutation" {

@@ -1,5 +1,5 @@
 // Works out whether White can force mate from a position, and which gaps leave that open.
-import ./tree { Position }
+import ./tree { Mark, Position }
 
 // `unknown` means that it depends on moves that aren't listed.
 pub type Answer = yes | no | unknown
@@ -24,36 +24,56 @@ pub fn Turn.next(self) -> Turn {
   }
 }
 
-pub fn forces_mate(position: Position, turn: Turn) -> Answer {
-  if position.mark is :mate and turn.side is :black { return :yes }
-  if position.mark is :mate | :stalemate or turn.moves_left <= 0 { return :no }
+// A copy of a tree's shape with the answer for each position, so that each is worked out only once.
+pub data Analysis { mark: Mark, turn: Turn, moves: List<Branch>, forces_mate: Answer }
+
+pub data Branch { label: Str, after: Analysis }
+
+pub fn analyze(position: Position, turn: Turn) -> Analysis {
+  var moves = List<Branch>()
+  moves.reserve(position.moves.size)
+  for move in position.moves {
+    moves.push(Branch { label: move.label, after: analyze(move.after, turn.next()) })
+  }
+
+  Analysis {
+    mark: position.mark,
+    turn,
+    forces_mate: answer_from(position.mark, turn, moves),
+    moves,
+  }
+}
+
+fn answer_from(mark: Mark, turn: Turn, moves: [Branch]) -> Answer {
+  if mark is :mate and turn.side is :black { return :yes }
+  if mark is :mate | :stalemate or turn.moves_left <= 0 { return :no }
 
   // One move that gets what the side to move wants settles it, whatever else is unexplored.
   wanted: Answer = if turn.side is :white { :yes } else { :no }
-  var is_open = position.mark is :partial
-  for move in position.moves {
-    answer = forces_mate(move.after, turn.next())
-    if answer == wanted { return wanted }
-    if answer is :unknown { is_open = true }
-  }
+  if moves.any(move => move.after.forces_mate == wanted) { return wanted }
+  if mark is :partial or moves.any(move => move.after.forces_mate is :unknown) { return :unknown }
+  if turn.side is :white { :no } else { :yes }
+}
 
-  if is_open { :unknown } else if turn.side is :white { :no } else { :yes }
+// Returns the labels of the listed moves that have this answer.
+pub fn Analysis.labels_with(self, answer: Answer) -> List<Text> {
+  @moves.filter_map(move => if move.after.forces_mate == answer { move.label } else { none })
 }
 
 // Returns the gaps that could change how many of this position's moves succeed: its own unlisted
 // moves, and the gaps that leave a listed move's answer unknown. `line` leads to the position.
-pub fn open_gaps(position: Position, turn: Turn, take line: Line) -> List<Gap> {
+pub fn Analysis.open_gaps(self, take line: Line) -> List<Gap> {
   var path = line, gaps = List<Gap>()
-  add_open_gaps(position, turn, edit path, edit gaps)
+  @add_open_gaps(edit path, edit gaps)
   gaps
 }
 
-fn add_open_gaps(position: Position, turn: Turn, edit line: Line, edit gaps: List<Gap>) {
-  if position.mark is :partial { gaps.push(Gap { line, side: turn.side }) }
-  for move in position.moves {
-    if forces_mate(move.after, turn.next()) is not :unknown { continue }
+fn Analysis.add_open_gaps(self, edit line: Line, edit gaps: List<Gap>) {
+  if @mark is :partial { gaps.push(Gap { line, side: @turn.side }) }
+  for move in @moves {
+    if move.after.forces_mate is not :unknown { continue }
     line.push(move.label)
-    add_open_gaps(move.after, turn.next(), edit line, edit gaps)
+    move.after.add_open_gaps(edit line, edit gaps)
     _ = line.pop()
   }
 }

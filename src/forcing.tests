@@ -6,7 +6,7 @@ fn after_first_move(position: Str) -> Position {
 }
 
 fn answer(mate_in: Int, position: Str) -> Answer {
-  forces_mate(after_first_move(position), Turn.first(mate_in).next())
+  analyze(after_first_move(position), Turn.first(mate_in).next()).forces_mate
 }
 
 test "only a mate of Black wins" {
@@ -45,6 +45,6 @@ test "a gap after White's last move is too late to matter" {
 
 test "only the gaps below unknown moves are named" {
   position = after_first_move(`some { a some { B mate } c all { D some { e mate } F some {} } }`)
-  expect open_gaps(position, Turn.first(3).next(), ["K"])
+  expect analyze(position, Turn.first(3).next()).open_gaps(["K"])
     == [Gap { line: ["K"], side: :black }, Gap { line: ["K", "c", "F"], side: :black }]
 }
