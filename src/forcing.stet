@@ -1,4 +1,5 @@
 // Works out whether White can force mate from a position, and which gaps leave that open.
+import ./games { Game, completes, white_wins }
 import ./tree { Mark, Position }
 
 // `unknown` means that it depends on moves that aren't listed.
@@ -30,9 +31,21 @@ pub data Analysis { mark: Mark, turn: Turn, moves: List<Branch>, forces_mate: An
 pub data Branch { label: Str, after: Analysis }
 
 pub fn analyze(position: Position, turn: Turn) -> Analysis {
+  claim is_analysis_of(result, position, turn.side is :white, turn.moves_left)
+
   var moves = List<Branch>()
   moves.reserve(position.moves.size)
-  for move in position.moves {
+  for at, move in position.moves {
+    invariant moves.size == at
+    invariant every i in 0..at {
+      is_analysis_of(
+        moves[i].after,
+        position.moves[i].after,
+        turn.side is :black,
+        if turn.side is :white { turn.moves_left - 1 } else { turn.moves_left },
+      )
+    }
+
     moves.push(Branch { label: move.label, after: analyze(move.after, turn.next()) })
   }
 
@@ -75,5 +88,51 @@ fn Analysis.add_open_gaps(self, edit line: Line, edit gaps: List<Gap>) {
     line.push(move.label)
     move.after.add_open_gaps(edit line, edit gaps)
     _ = line.pop()
+  }
+}
+
+// Says that each answer in the analysis follows from the answers for the position's moves.
+pub spec fn is_analysis_of(
+  analysis: Analysis,
+  position: Position,
+  is_whites_turn: Bool,
+  moves_left: Int,
+) -> Bool {
+  next_left = if is_whites_turn { moves_left - 1 } else { moves_left }
+  analysis.mark == position.mark
+    and (analysis.turn.side is :white) == is_whites_turn
+    and analysis.turn.moves_left == moves_left
+    and analysis.forces_mate == answer_from(analysis.mark, analysis.turn, analysis.moves)
+    and analysis.moves.size == position.moves.size
+    and every at, move in position.moves {
+      is_analysis_of(analysis.moves[at].after, move.after, not is_whites_turn, next_left)
+    }
+}
+
+// A yes or a no stays true, however the gaps are filled.
+pub proof fn answer_is_final(
+  analysis: Analysis,
+  position: Position,
+  is_whites_turn: Bool,
+  moves_left: Int,
+  game: Game,
+) {
+  require is_analysis_of(analysis, position, is_whites_turn, moves_left), completes(game, position)
+  claim if analysis.forces_mate is :yes { white_wins(game, is_whites_turn, moves_left) }
+  claim if analysis.forces_mate is :no { not white_wins(game, is_whites_turn, moves_left) }
+
+  next_left = if is_whites_turn { moves_left - 1 } else { moves_left }
+  prove every at, move in position.moves {
+    analysis.moves[at].after.forces_mate is :unknown
+      or (analysis.moves[at].after.forces_mate is :yes)
+        == white_wins(game.moves[at], not is_whites_turn, next_left)
+  } by {
+    answer_is_final(
+      analysis.moves[at].after,
+      move.after,
+      not is_whites_turn,
+      next_left,
+      game.moves[at],
+    )
   }
 }

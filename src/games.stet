@@ -1,0 +1,31 @@
+// The spec's words, for fully explored games. Only claims use them: an answer about a tree is right
+// if it's true of every game that the tree could turn out to be.
+import ./tree { Position }
+
+// A position and all that can follow it. With no moves it's a mate or else a stalemate.
+pub spec data Game { is_mate: Bool, moves: List<Game> }
+
+// Does White force mate, with at most `moves_left` more moves?
+pub spec fn white_wins(game: Game, is_whites_turn: Bool, moves_left: Int) -> Bool {
+  if game.moves.size == 0 { return game.is_mate and not is_whites_turn }
+  if moves_left <= 0 { return false }
+  if is_whites_turn {
+    any next in game.moves { white_wins(next, false, moves_left - 1) }
+  } else {
+    every next in game.moves { white_wins(next, true, moves_left) }
+  }
+}
+
+// Could exploring the rest of the tree give this game? Any unlisted moves follow the listed ones.
+pub spec fn completes(game: Game, position: Position) -> Bool {
+  has_right_moves = match position.mark {
+    :mate => game.moves.size == 0 and game.is_mate
+    :stalemate => game.moves.size == 0 and not game.is_mate
+    :complete => game.moves.size == position.moves.size
+    :partial => game.moves.size >= max(position.moves.size, 1)
+  }
+
+  has_right_moves and every at, move in position.moves {
+    at < game.moves.size and completes(game.moves[at], move.after)
+  }
+}
