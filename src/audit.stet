@@ -1,8 +1,11 @@
 // The library's entry point: `audit` says all that a problem's tree settles, and withholds the
 // rest.
+part proofs/audit
+
 import ./duals { Duals }
 import ./first_moves { FirstMove }
-import ./forcing { Analysis, Gap, Turn }
+import ./forcing { Analysis, Gap, Turn, answer_is_final, is_analysis_of }
+import ./games { Game, completes, is_key, is_sound }
 import ./tree { Problem }
 
 pub type Soundness = sound | unsound | withheld(gaps: List<Gap>)
@@ -17,9 +20,21 @@ pub data Audit {
 }
 
 pub fn audit(problem: Problem) -> Audit {
+  // No further exploring can overturn a verdict.
+  claim every game: Game {
+    if completes(game, problem.start) { verdict_fits(result.soundness, game, problem) }
+  }
+
   start = forcing.analyze(problem.start, Turn.first(problem.mate_in))
+  verdict = soundness(start, problem.intended)
+  prove every game: Game {
+    if completes(game, problem.start) { verdict_fits(verdict, game, problem) }
+  } by {
+    verdict_is_final(verdict, start, problem, game)
+  }
+
   Audit {
-    soundness: soundness(start, problem.intended),
+    soundness: verdict,
     first_moves: List.filled_by(
       start.moves.size,
       at => first_moves.classify(start.moves[at], at == problem.intended),
@@ -30,6 +45,8 @@ pub fn audit(problem: Problem) -> Audit {
 }
 
 fn soundness(start: Analysis, intended: Size) -> Soundness {
+  claim is_verdict_on(result, start, intended)
+
   var is_open = start.mark is :partial
   for at, move in start.moves {
     match move.after.forces_mate {
@@ -40,4 +57,12 @@ fn soundness(start: Analysis, intended: Size) -> Soundness {
   }
 
   if is_open { :withheld(start.open_gaps([])) } else { :sound }
+}
+
+spec fn verdict_fits(verdict: Soundness, game: Game, problem: Problem) -> Bool {
+  match verdict {
+    :sound => is_sound(game, problem)
+    :unsound => not is_sound(game, problem)
+    :withheld(_) => true
+  }
 }

@@ -1,6 +1,6 @@
 // The spec's words, for fully explored games. Only claims use them: an answer about a tree is right
 // if it's true of every game that the tree could turn out to be.
-import ./tree { Position }
+import ./tree { Position, Problem }
 
 // A position and all that can follow it. With no moves it's a mate or else a stalemate.
 pub spec data Game { is_mate: Bool, moves: List<Game> }
@@ -27,5 +27,16 @@ pub spec fn completes(game: Game, position: Position) -> Bool {
 
   has_right_moves and every at, move in position.moves {
     at < game.moves.size and completes(game.moves[at], move.after)
+  }
+}
+
+pub spec fn is_key(game: Game, first_move: Int, mate_in: Int) -> Bool {
+  0 <= first_move < game.moves.size and white_wins(game.moves[first_move], false, mate_in - 1)
+}
+
+// The intended key works, and no cook exists.
+pub spec fn is_sound(game: Game, problem: Problem) -> Bool {
+  is_key(game, problem.intended, problem.mate_in) and every at in 0..game.moves.size {
+    at == problem.intended or not is_key(game, at, problem.mate_in)
   }
 }

@@ -1,0 +1,33 @@
+// Lemmas that lead from the first moves' answers to the claims on `audit`.
+part of audit
+
+spec fn is_verdict_on(verdict: Soundness, start: Analysis, intended: Int) -> Bool {
+  is_flawed = any at, move in start.moves {
+    if at == intended { move.after.forces_mate is :no } else { move.after.forces_mate is :yes }
+  }
+
+  is_open = start.mark is :partial or any move in start.moves { move.after.forces_mate is :unknown }
+  (verdict is :unsound) == is_flawed and (verdict is :sound) == (not is_flawed and not is_open)
+}
+
+proof fn verdict_is_final(verdict: Soundness, start: Analysis, problem: Problem, game: Game) {
+  require is_analysis_of(start, problem.start, true, problem.mate_in)
+  require is_verdict_on(verdict, start, problem.intended), completes(game, problem.start)
+  claim verdict_fits(verdict, game, problem)
+
+  prove every at, move in start.moves {
+    move.after.forces_mate is :unknown
+      or (move.after.forces_mate is :yes) == is_key(game, at, problem.mate_in)
+  } by {
+    answer_is_final(
+      move.after,
+      problem.start.moves[at].after,
+      false,
+      problem.mate_in - 1,
+      game.moves[at],
+    )
+  }
+
+  prove problem.intended < start.moves.size
+  prove if verdict is :sound { start.moves[problem.intended].after.forces_mate is :yes }
+}
