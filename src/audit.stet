@@ -3,7 +3,7 @@
 part proofs/audit
 
 import ./duals { Duals }
-import ./first_moves { FirstMove }
+import ./first_moves { Class, FirstMove, true_class }
 import ./forcing { Analysis, Gap, Turn, answer_is_final, is_analysis_of }
 import ./games { Game, completes, is_key, is_sound }
 import ./tree { Problem }
@@ -25,20 +25,31 @@ pub fn audit(problem: Problem) -> Audit {
     if completes(game, problem.start) { verdict_fits(result.soundness, game, problem) }
   }
 
+  // Nor can it give a first move a class that was ruled out.
+  claim result.first_moves.size == problem.start.moves.size
+  claim every game: Game {
+    if completes(game, problem.start) { classes_fit(result.first_moves, game, problem) }
+  }
+
   start = forcing.analyze(problem.start, Turn.first(problem.mate_in))
   verdict = soundness(start, problem.intended)
+  moves = List.filled_by(
+    start.moves.size,
+    at => first_moves.classify(start.moves[at], at == problem.intended),
+  )
+
   prove every game: Game {
-    if completes(game, problem.start) { verdict_fits(verdict, game, problem) }
+    if completes(game, problem.start) {
+      verdict_fits(verdict, game, problem) and classes_fit(moves, game, problem)
+    }
   } by {
+    classes_are_final(moves, start, problem, game)
     verdict_is_final(verdict, start, problem, game)
   }
 
   Audit {
     soundness: verdict,
-    first_moves: List.filled_by(
-      start.moves.size,
-      at => first_moves.classify(start.moves[at], at == problem.intended),
-    ),
+    first_moves: moves,
     may_have_other_first_moves: start.mark is :partial,
     duals: duals.find(start.moves[problem.intended]),
   }
@@ -64,5 +75,16 @@ spec fn verdict_fits(verdict: Soundness, game: Game, problem: Problem) -> Bool {
     :sound => is_sound(game, problem)
     :unsound => not is_sound(game, problem)
     :withheld(_) => true
+  }
+}
+
+spec fn classes_fit(moves: [FirstMove], game: Game, problem: Problem) -> Bool {
+  every at, move in problem.start.moves {
+    at < moves.size
+      and at < game.moves.size
+      and moves[at].label == move.label
+      and moves[at].class.allows(
+        true_class(game.moves[at], at == problem.intended, problem.mate_in - 1)
+      )
   }
 }

@@ -1,5 +1,9 @@
 // Classifies White's first moves by how many defenses defeat each.
-import ./forcing { Analysis, Answer, Branch, Gap }
+part proofs/first_moves
+
+import ./forcing { Analysis, Answer, Branch, Gap, answer_is_final, is_analysis_of }
+import ./games { Game, completes, refutation_count, white_wins }
+import ./tree { Position }
 
 pub type Class =
   | key      // The intended move, and it forces mate in time.
@@ -20,7 +24,12 @@ pub data FirstMove {
 }
 
 pub fn classify(move: Branch, is_intended: Bool) -> FirstMove {
-  possible = possible_classes(move.after, is_intended)
+  claim result.label == move.label
+  claim every class: Class {
+    result.class.allows(class) == may_be(class, move.after, is_intended)
+  }
+
+  possible = Class.all.filter(class => may_be(class, move.after, is_intended))
   FirstMove {
     label: move.label,
     is_intended,
@@ -34,20 +43,30 @@ pub fn classify(move: Branch, is_intended: Bool) -> FirstMove {
   }
 }
 
-// Returns each class that some way of filling the gaps would give the move.
-fn possible_classes(after: Analysis, is_intended: Bool) -> List<Class> {
-  if after.mark is :stalemate { return [:failure] }
-
+// Could some way of filling the gaps give this class to the move that led here?
+pub fn may_be(class: Class, after: Analysis, is_intended: Bool) -> Bool {
   proven = after.moves.count(defense => defense.after.forces_mate is :no)
   possible = after.moves.count(defense => defense.after.forces_mate is not :yes)
-  may_have_more = after.mark is :partial
+  match class {
+    :key => is_intended and after.forces_mate is not :no
+    :cook => not is_intended and after.forces_mate is not :no
+    :try => proven <= 1 and (after.mark is :partial or possible >= 1)
+    :failure => after.mark is :stalemate | :partial or possible >= 2
+  }
+}
 
-  var classes = List<Class>()
-  if after.forces_mate is not :no {
-    classes.push(if is_intended { :key } else { :cook })
+// The class of the White move that led to this position of a fully explored game.
+pub spec fn true_class(after: Game, is_intended: Bool, moves_left: Int) -> Class {
+  if white_wins(after, false, moves_left) {
+    return if is_intended { :key } else { :cook }
   }
 
-  if proven <= 1 and (may_have_more or possible >= 1) { classes.push(:try) }
-  if may_have_more or possible >= 2 { classes.push(:failure) }
-  classes
+  if refutation_count(after, moves_left) == 1 { :try } else { :failure }
+}
+
+pub spec fn Classification.allows(self, class: Class) -> Bool {
+  match self {
+    :settled(only) => class == only
+    :withheld(possible, _) => possible.has(class)
+  }
 }

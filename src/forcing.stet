@@ -37,6 +37,7 @@ pub fn analyze(position: Position, turn: Turn) -> Analysis {
   moves.reserve(position.moves.size)
   for at, move in position.moves {
     invariant moves.size == at
+    invariant every i in 0..at { moves[i].label == position.moves[i].label }
     invariant every i in 0..at {
       is_analysis_of(
         moves[i].after,
@@ -105,7 +106,8 @@ pub spec fn is_analysis_of(
     and analysis.forces_mate == answer_from(analysis.mark, analysis.turn, analysis.moves)
     and analysis.moves.size == position.moves.size
     and every at, move in position.moves {
-      is_analysis_of(analysis.moves[at].after, move.after, not is_whites_turn, next_left)
+      analysis.moves[at].label == move.label
+        and is_analysis_of(analysis.moves[at].after, move.after, not is_whites_turn, next_left)
     }
 }
 

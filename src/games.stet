@@ -40,3 +40,8 @@ pub spec fn is_sound(game: Game, problem: Problem) -> Bool {
     at == problem.intended or not is_key(game, at, problem.mate_in)
   }
 }
+
+// How many defenses defeat the White move that led to this position.
+pub spec fn refutation_count(after: Game, moves_left: Int) -> Int {
+  after.moves.count(defense => not white_wins(defense, true, moves_left))
+}

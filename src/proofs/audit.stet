@@ -31,3 +31,31 @@ proof fn verdict_is_final(verdict: Soundness, start: Analysis, problem: Problem,
   prove problem.intended < start.moves.size
   prove if verdict is :sound { start.moves[problem.intended].after.forces_mate is :yes }
 }
+
+proof fn classes_are_final(moves: [FirstMove], start: Analysis, problem: Problem, game: Game) {
+  require is_analysis_of(start, problem.start, true, problem.mate_in)
+  require completes(game, problem.start), moves.size == start.moves.size
+  require every at, move in start.moves {
+    moves[at].label == move.label and every class: Class {
+      moves[at].class.allows(class) == first_moves.may_be(class, move.after, at == problem.intended)
+    }
+  }
+
+  claim classes_fit(moves, game, problem)
+
+  prove every at, move in start.moves {
+    first_moves.may_be(
+      true_class(game.moves[at], at == problem.intended, problem.mate_in - 1),
+      move.after,
+      at == problem.intended,
+    )
+  } by {
+    first_moves.true_class_is_possible(
+      move.after,
+      problem.start.moves[at].after,
+      at == problem.intended,
+      problem.mate_in - 1,
+      game.moves[at],
+    )
+  }
+}
