@@ -6,6 +6,7 @@ import ./duals { Duals }
 import ./first_moves { Class, FirstMove, true_class }
 import ./forcing { Analysis, Gap, Turn, answer_is_final, is_analysis_of }
 import ./games { Game, completes, is_key, is_sound }
+import ./proofs/extremes { best_or_worst, extreme_decides }
 import ./tree { Problem }
 
 pub type Soundness = sound | unsound | withheld(gaps: List<Gap>)
@@ -31,6 +32,9 @@ pub fn audit(problem: Problem) -> Audit {
     if completes(game, problem.start) { classes_fit(result.first_moves, game, problem) }
   }
 
+  // A verdict is withheld only if the problem could really turn out either way.
+  claim if result.soundness is :withheld(_) { could_go_either_way(problem) }
+
   start = forcing.analyze(problem.start, Turn.first(problem.mate_in))
   verdict = soundness(start, problem.intended)
   moves = List.filled_by(
@@ -46,6 +50,8 @@ pub fn audit(problem: Problem) -> Audit {
     classes_are_final(moves, start, problem, game)
     verdict_is_final(verdict, start, problem, game)
   }
+
+  proof if verdict is :withheld(_) { withholding_is_needed(verdict, start, problem) }
 
   Audit {
     soundness: verdict,
@@ -87,4 +93,11 @@ spec fn classes_fit(moves: [FirstMove], game: Game, problem: Problem) -> Bool {
         true_class(game.moves[at], at == problem.intended, problem.mate_in - 1)
       )
   }
+}
+
+spec fn could_go_either_way(problem: Problem) -> Bool {
+  (any game: Game { completes(game, problem.start) and is_sound(game, problem) })
+    and (any game: Game {
+      completes(game, problem.start) and not is_sound(game, problem)
+    })
 }

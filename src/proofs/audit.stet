@@ -59,3 +59,59 @@ proof fn classes_are_final(moves: [FirstMove], start: Analysis, problem: Problem
     )
   }
 }
+
+proof fn withholding_is_needed(verdict: Soundness, start: Analysis, problem: Problem) {
+  require is_analysis_of(start, problem.start, true, problem.mate_in)
+  require is_verdict_on(verdict, start, problem.intended), verdict is :withheld(_)
+  claim could_go_either_way(problem)
+
+  composer_decides(verdict, start, problem, true)
+  composer_decides(verdict, start, problem, false)
+}
+
+// Fills every gap in the composer's favor, or every gap against the composer.
+spec fn slanted(problem: Problem, is_kind: Bool) -> Game {
+  listed = range_list(0, problem.start.moves.size).map(at => {
+    best_or_worst(problem.start.moves[at].after, false, (at == problem.intended) == is_kind)
+  })
+
+  cook = Game { is_mate: true, moves: [] }
+  Game {
+    is_mate: false,
+    moves: if problem.start.mark is :partial and not is_kind { listed + [cook] } else { listed },
+  }
+}
+
+proof fn composer_decides(verdict: Soundness, start: Analysis, problem: Problem, is_kind: Bool) {
+  require is_analysis_of(start, problem.start, true, problem.mate_in)
+  require is_verdict_on(verdict, start, problem.intended), verdict is :withheld(_)
+
+  spec game = slanted(problem, is_kind)
+  claim completes(game, problem.start) and is_sound(game, problem) == is_kind
+
+  prove every at, move in start.moves {
+    completes(game.moves[at], problem.start.moves[at].after)
+      and is_key(game, at, problem.mate_in)
+        == if move.after.forces_mate is :unknown {
+          (at == problem.intended) == is_kind
+        } else {
+          move.after.forces_mate is :yes
+        }
+  } by {
+    extreme_decides(
+      move.after,
+      problem.start.moves[at].after,
+      false,
+      problem.mate_in - 1,
+      (at == problem.intended) == is_kind,
+    )
+  }
+
+  prove problem.intended < start.moves.size
+  prove start.moves[problem.intended].after.forces_mate is not :no
+  prove if problem.start.mark is :partial and not is_kind {
+    is_key(game, start.moves.size, problem.mate_in)
+  }
+
+  prove completes(game, problem.start)
+}
