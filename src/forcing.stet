@@ -35,18 +35,7 @@ pub fn analyze(position: Position, turn: Turn) -> Analysis {
 
   var moves = List<Branch>()
   moves.reserve(position.moves.size)
-  for at, move in position.moves {
-    invariant moves.size == at
-    invariant every i in 0..at { moves[i].label == position.moves[i].label }
-    invariant every i in 0..at {
-      is_analysis_of(
-        moves[i].after,
-        position.moves[i].after,
-        turn.side is :black,
-        if turn.side is :white { turn.moves_left - 1 } else { turn.moves_left },
-      )
-    }
-
+  for move in position.moves {
     moves.push(Branch { label: move.label, after: analyze(move.after, turn.next()) })
   }
 

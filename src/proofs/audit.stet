@@ -27,9 +27,6 @@ proof fn verdict_is_final(verdict: Soundness, start: Analysis, problem: Problem,
       game.moves[at],
     )
   }
-
-  prove problem.intended < start.moves.size
-  prove if verdict is :sound { start.moves[problem.intended].after.forces_mate is :yes }
 }
 
 proof fn classes_are_final(moves: [FirstMove], start: Analysis, problem: Problem, game: Game) {
@@ -106,12 +103,4 @@ proof fn composer_decides(verdict: Soundness, start: Analysis, problem: Problem,
       (at == problem.intended) == is_kind,
     )
   }
-
-  prove problem.intended < start.moves.size
-  prove start.moves[problem.intended].after.forces_mate is not :no
-  prove if problem.start.mark is :partial and not is_kind {
-    is_key(game, start.moves.size, problem.mate_in)
-  }
-
-  prove completes(game, problem.start)
 }

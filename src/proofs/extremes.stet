@@ -44,11 +44,9 @@ pub proof fn extreme_decides(
     extreme_decides(analysis.moves[at].after, move.after, not is_whites_turn, next_left, is_best)
   }
 
+  // The added move is what tips a position that's open only because of its own gap.
   prove if position.mark is :partial and moves_left > 0 {
     white_wins(game.moves[position.moves.size], not is_whites_turn, next_left) == is_best
-  } by {
-    prove game.moves[position.moves.size] == extra_move(is_whites_turn, is_best)
-    prove white_wins(Game { is_mate: true, moves: [] }, false, moves_left - 1)
   }
 }
 

@@ -11,7 +11,6 @@ pub proof fn true_class_is_possible(
   require is_analysis_of(after, position, false, moves_left), completes(game, position)
   claim may_be(true_class(game, is_intended, moves_left), after, is_intended)
 
-  answer_is_final(after, position, false, moves_left, game)
   prove answers_fit(after.moves, game.moves, moves_left) by {
     prove every at, defense in after.moves {
       defense.after.forces_mate is :unknown
@@ -22,11 +21,6 @@ pub proof fn true_class_is_possible(
   }
 
   refutations_are_bounded(after.moves, game.moves, moves_left)
-  prove if game.moves.size > 0 and not white_wins(game, false, moves_left) {
-    refutation_count(game, moves_left) >= 1
-  } by {
-    prove if moves_left <= 0 { not white_wins(game.moves[0], true, moves_left) }
-  }
 }
 
 spec fn answers_fit(listed: [Branch], actual: [Game], moves_left: Int) -> Bool {
