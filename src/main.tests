@@ -45,3 +45,15 @@ test "a report that's lost doesn't exit with a verdict" with scenarios {
     expect process.wait_for_exit(1m) == 2
   })
 }
+
+const example: [u8] = embed "../examples/two-mover.txt"
+const readme: [u8] = embed "../README.md"
+
+test "the README shows the example and its real report" with scenarios {
+  with_tool(() => {
+    write_file("example", example)
+    run = run_command("example")
+    expect run.exit_code == 0
+    expect readme.contains(example) and readme.contains("```text\n{run.stdout}```")
+  })
+}
