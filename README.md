@@ -75,9 +75,10 @@ followed by the position that it leads to, and a position is one of:
 The file is UTF-8, and its layout is free. A label is any word without braces, and can't appear twice
 in one position. The intended move has to be listed. A word that begins with `//` starts a comment.
 
-A line of play may have up to 4,000 half-moves, so that it fits on the stack. Time and memory grow
-with the tree and the report: two million moves take about a second, but naming two million gaps
-takes several seconds and 2 GB.
+A line of play may have up to 4,000 half-moves, so that it fits on the stack. That holds for a tree
+that's built through the library too, where `Position.complete` and `Position.partial` fail with
+`line_too_long`. Time and memory grow with the tree and the report: two million moves take about a
+second, but naming two million gaps takes several seconds and 2 GB.
 
 ## The library
 

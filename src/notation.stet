@@ -7,11 +7,7 @@
 // No mark has a default and every list is closed, so a forgotten word or a file that was cut short
 // is an error, and can't pass for a complete analysis.
 import scan { ParseError, Scanner }
-import ./tree { MateIn, Move, Position, Problem }
-
-// The most half-moves in one line of play. Reading and auditing recurse once for each, and this
-// many fit on the stack. It allows a mate in 2,000.
-pub const max_line_length = 4000
+import ./tree { MateIn, Move, Position, Problem, TreeError, max_line_length }
 
 const word_ends = ascii_set(" \t\r\n\u{b}\u{c}\{}")
 
@@ -25,7 +21,7 @@ pub fn parse(text: Str) -> Problem {
   expect_word(edit input, "intended")
   intended = parse_label(edit input, "expected the intended first move")
   start = parse_position(edit input) catch TooDeep(_) {
-    fail input.error("a line of play is longer than {max_line_length} half-moves")
+    fail input.error(TreeError.line_too_long.text())
   }
 
   input.expect_end()

@@ -1,4 +1,5 @@
 import ./notation
+import ./tree { Move, Position, Problem }
 
 fn report_on(start: Str) -> List<Text> {
   text = render(audit.audit(notation.parse("mate in 2 intended K {start}")))
@@ -67,4 +68,15 @@ expect line_text(["A", "b", "C", "d", "E"]) == "1.A b 2.C d 3.E"
 
 test "a label can't send commands to the terminal" {
   expect report_on("all \{ K mate \u{1b}[2J mate }")[1] == "  cooked by \u{fffd}[2J"
+}
+
+test "the longest line that the library can build is audited and worded" {
+  var position = Position.partial([])
+  for _ in 0..4000 {
+    position = Position.complete([Move { label: "a", after: position }])
+  }
+
+  text = render(audit.audit(Problem.new(2001, position, "a")))
+  expect text.starts_with("Verdict: withheld\n  unexplored: White's moves after 1.a a 2.a a ")
+  expect text.ends_with(" 1999.a a 2000.a a\n")
 }

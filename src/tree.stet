@@ -1,5 +1,5 @@
-// A chess problem and its move tree. The constructors refuse a tree that contradicts itself, so the
-// audit never meets one.
+// A chess problem and its move tree. The constructors refuse a tree that contradicts itself or is
+// too deep for the stack, so the audit never meets one.
 
 // What the tree says about a position. A `complete` or a `partial` one is neither mate nor
 // stalemate, so the side to move has a legal move, even if none is listed.
@@ -11,9 +11,21 @@ pub type Mark =
 
 pub data Move { label: Text, after: Position }
 
-pub type Position { pub readonly mark: Mark, pub readonly moves: List<Move> }
+// The most half-moves in one line of play. Reading and auditing recurse once for each, and this
+// many fit on the stack. It allows a mate in 2,000.
+pub const max_line_length = 4000
+
+type LineLength = u16 where it <= max_line_length
+
+pub type Position {
+  pub readonly mark: Mark,
+  pub readonly moves: List<Move>,
+  // The number of half-moves in the longest listed line from here.
+  pub readonly longest_line: LineLength = 0,
+}
   claim if @mark is :mate | :stalemate { @moves.is_empty() }
   claim if @mark is :complete { not @moves.is_empty() }
+  claim every move in @moves { move.after.longest_line < @longest_line }
 
 // How many moves White has to mate in.
 pub type MateIn = Int where it >= 1
@@ -26,13 +38,14 @@ pub type Problem {
 }
   claim @intended < @start.moves.size
 
-pub type TreeError = no_moves | repeated_move(Text) | intended_not_listed(Text)
+pub type TreeError = no_moves | repeated_move(Text) | line_too_long | intended_not_listed(Text)
 
 pub TreeError is Shown {
   fn text(self) -> Text {
     match self {
       :no_moves => "a position with no legal moves has to be marked mate or stalemate"
       :repeated_move(label) => "{label} is listed twice in one position"
+      :line_too_long => "a line of play is longer than {max_line_length} half-moves"
       :intended_not_listed(label) => "the intended move {label} isn't among the first moves"
     }
   }
@@ -47,13 +60,13 @@ pub fn Position.complete(take moves: List<Move>) -> Position {
   // "Every defense loses" would be true of an empty list, and pass for a mate.
   if moves.is_empty() { fail TreeError.no_moves }
   check_labels(moves)
-  Position { mark: :complete, moves }
+  Position { mark: :complete, longest_line: longest_line_through(moves), moves }
 }
 
 // A position that has these moves, and perhaps others.
 pub fn Position.partial(take moves: List<Move>) -> Position {
   check_labels(moves)
-  Position { mark: :partial, moves }
+  Position { mark: :partial, longest_line: longest_line_through(moves), moves }
 }
 
 // A move that's listed twice would count as its own cook or dual, or as a second refutation.
@@ -64,6 +77,12 @@ fn check_labels(moves: [Move]) {
     if seen.has(move.label) { fail TreeError.repeated_move(move.label) }
     seen.add(move.label)
   }
+}
+
+fn longest_line_through(moves: [Move]) -> LineLength {
+  var longest = 0
+  for move in moves { longest = max(longest, Int(move.after.longest_line) + 1) }
+  LineLength.of(longest) else fail TreeError.line_too_long
 }
 
 pub fn Problem.new(mate_in: MateIn, take start: Position, intended_label: Str) -> Problem {
