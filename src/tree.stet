@@ -25,6 +25,7 @@ pub type Position {
 }
   claim if @mark is :mate | :stalemate { @moves.is_empty() }
   claim if @mark is :complete { not @moves.is_empty() }
+  claim labels_differ(@moves)
   claim every move in @moves { move.after.longest_line < @longest_line }
 
 // How many moves White has to mate in.
@@ -57,6 +58,9 @@ pub fn Position.stalemate() -> Position { Position { mark: :stalemate, moves: []
 
 // A position whose legal moves are exactly these.
 pub fn Position.complete(take moves: List<Move>) -> Position {
+  claim succeeds == (not (old moves).is_empty() and can_be_listed(old moves))
+  claim if succeeds { result.mark is :complete and result.moves == old moves }
+
   // "Every defense loses" would be true of an empty list, and pass for a mate.
   if moves.is_empty() { fail TreeError.no_moves }
   check_labels(moves)
@@ -65,15 +69,24 @@ pub fn Position.complete(take moves: List<Move>) -> Position {
 
 // A position that has these moves, and perhaps others.
 pub fn Position.partial(take moves: List<Move>) -> Position {
+  claim succeeds == can_be_listed(old moves)
+  claim if succeeds { result.mark is :partial and result.moves == old moves }
+
   check_labels(moves)
   Position { mark: :partial, longest_line: longest_line_through(moves), moves }
 }
 
 // A move that's listed twice would count as its own cook or dual, or as a second refutation.
 fn check_labels(moves: [Move]) {
+  claim succeeds == labels_differ(moves)
+
   if moves.size < 2 { return }
   var seen = Set<Text>()
-  for move in moves {
+  for at, move in moves {
+    invariant every label: Text {
+      seen.has(label) == any earlier in 0..at { moves[earlier].label == label }
+    }
+
     if seen.has(move.label) { fail TreeError.repeated_move(move.label) }
     seen.add(move.label)
   }
@@ -86,7 +99,24 @@ fn longest_line_through(moves: [Move]) -> LineLength {
 }
 
 pub fn Problem.new(mate_in: MateIn, take start: Position, intended_label: Str) -> Problem {
+  claim succeeds == (old start).moves.any(move => move.label == intended_label)
+  claim if succeeds {
+    result.mate_in == mate_in
+      and result.start == old start
+      and result.start.moves[result.intended].label == intended_label
+  }
+
   intended = start.moves.find_where(move => move.label == intended_label)
     else fail TreeError.intended_not_listed(intended_label)
   Problem { mate_in, start, intended }
+}
+
+pub spec fn labels_differ(moves: [Move]) -> Bool {
+  every at, move in moves {
+    every earlier in 0..at { moves[earlier].label != move.label }
+  }
+}
+
+pub spec fn can_be_listed(moves: [Move]) -> Bool {
+  labels_differ(moves) and every move in moves { move.after.longest_line < max_line_length }
 }
