@@ -2,7 +2,8 @@
 part proofs/first_moves
 
 import ./forcing { Analysis, Answer, Branch, Gap, answer_is_final, is_analysis_of }
-import ./games { Game, completes, refutation_count, white_wins }
+import ./games { Game, completes, may_fail, may_win, refutation_count, white_wins }
+import ./proofs/extremes { answer_is_exact }
 import ./tree { Position }
 
 pub type Class =
@@ -24,13 +25,19 @@ pub data FirstMove {
 }
 
 pub fn classify(move: Branch, is_intended: Bool) -> FirstMove {
-  claim result.label == move.label
+  claim result.label == move.label and result.is_intended == is_intended
   claim every class: Class {
     result.class.allows(class) == may_be(class, move.after, is_intended)
   }
 
+  claim every after: Position {
+    if is_analysis_of(move.after, after, false, move.after.turn.moves_left) {
+      refutations_fit(result, after, move.after.turn.moves_left)
+    }
+  }
+
   possible = Class.all.filter(class => may_be(class, move.after, is_intended))
-  FirstMove {
+  found = FirstMove {
     label: move.label,
     is_intended,
     forces_mate: move.after.forces_mate,
@@ -41,6 +48,16 @@ pub fn classify(move: Branch, is_intended: Bool) -> FirstMove {
     },
     refutations: move.after.labels_with(:no),
   }
+
+  prove every after: Position {
+    if is_analysis_of(move.after, after, false, move.after.turn.moves_left) {
+      refutations_fit(found, after, move.after.turn.moves_left)
+    }
+  } by {
+    refutations_are_right(found, move.after, after, move.after.turn.moves_left)
+  }
+
+  found
 }
 
 // Could some way of filling the gaps give this class to the move that led here?
@@ -68,5 +85,32 @@ pub spec fn Classification.allows(self, class: Class) -> Bool {
   match self {
     :settled(only) => class == only
     :withheld(possible, _) => possible.has(class)
+  }
+}
+
+// In these, the move leads to `after`, and White has `moves_left` more.
+pub spec fn refutations_fit(move: FirstMove, after: Position, moves_left: Int) -> Bool {
+  opaque
+  (move.forces_mate is :yes) == not may_fail(after, false, moves_left)
+    and (move.forces_mate is :no) == not may_win(after, false, moves_left)
+    and (every label: Text {
+      move.refutations.has(label) == any defense in after.moves {
+        defense.label == label and not may_win(defense.after, true, moves_left)
+      }
+    })
+    and if move.class is :settled(:try) {
+      move.refutations.size == 1 and is_only_refutation(move.refutations[0], after, moves_left)
+    }
+}
+
+// However the gaps are filled, this defense defeats the move, and no other does, listed or not.
+pub spec fn is_only_refutation(label: Text, after: Position, moves_left: Int) -> Bool {
+  (any defense in after.moves { defense.label == label }) and every game: Game {
+    if completes(game, after) {
+      every at, defense in game.moves {
+        white_wins(defense, true, moves_left)
+          == (at >= after.moves.size or after.moves[at].label != label)
+      }
+    }
   }
 }

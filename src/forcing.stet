@@ -60,6 +60,12 @@ fn answer_from(mark: Mark, turn: Turn, moves: [Branch]) -> Answer {
 
 // Returns the labels of the listed moves that have this answer.
 pub fn Analysis.labels_with(self, answer: Answer) -> List<Text> {
+  claim result.size == @moves.count(move => move.after.forces_mate == answer)
+  claim every label: Text {
+    result.has(label)
+      == any move in @moves { move.label == label and move.after.forces_mate == answer }
+  }
+
   @moves.filter_map(move => if move.after.forces_mate == answer { move.label } else { none })
 }
 

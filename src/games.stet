@@ -30,6 +30,20 @@ pub spec fn completes(game: Game, position: Position) -> Bool {
   }
 }
 
+// Is there a way of filling the gaps in which White forces mate from this position?
+pub spec fn may_win(position: Position, is_whites_turn: Bool, moves_left: Int) -> Bool {
+  any game: Game {
+    completes(game, position) and white_wins(game, is_whites_turn, moves_left)
+  }
+}
+
+// Is there one in which White doesn't?
+pub spec fn may_fail(position: Position, is_whites_turn: Bool, moves_left: Int) -> Bool {
+  any game: Game {
+    completes(game, position) and not white_wins(game, is_whites_turn, moves_left)
+  }
+}
+
 pub spec fn is_key(game: Game, first_move: Int, mate_in: Int) -> Bool {
   0 <= first_move < game.moves.size and white_wins(game.moves[first_move], false, mate_in - 1)
 }

@@ -1,6 +1,6 @@
 // Shows that an unknown answer could really go either way, by building a game for each.
-import ../forcing { Analysis, is_analysis_of }
-import ../games { Game, completes, white_wins }
+import ../forcing { Analysis, answer_is_final, is_analysis_of }
+import ../games { Game, completes, may_fail, may_win, white_wins }
 import ../tree { Position }
 
 // Fills every gap with one move, which is as good for White as can be, or as bad.
@@ -52,4 +52,25 @@ pub proof fn extreme_decides(
 
 spec fn outcome(analysis: Analysis, is_best: Bool) -> Bool {
   if analysis.forces_mate is :unknown { is_best } else { analysis.forces_mate is :yes }
+}
+
+pub proof fn answer_is_exact(
+  analysis: Analysis,
+  position: Position,
+  is_whites_turn: Bool,
+  moves_left: Int,
+) {
+  require is_analysis_of(analysis, position, is_whites_turn, moves_left)
+  claim may_win(position, is_whites_turn, moves_left) == (analysis.forces_mate is not :no)
+  claim may_fail(position, is_whites_turn, moves_left) == (analysis.forces_mate is not :yes)
+
+  extreme_decides(analysis, position, is_whites_turn, moves_left, true)
+  extreme_decides(analysis, position, is_whites_turn, moves_left, false)
+  prove every game: Game {
+    if completes(game, position) and analysis.forces_mate is not :unknown {
+      white_wins(game, is_whites_turn, moves_left) == (analysis.forces_mate is :yes)
+    }
+  } by {
+    answer_is_final(analysis, position, is_whites_turn, moves_left, game)
+  }
 }

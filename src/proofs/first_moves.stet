@@ -43,3 +43,70 @@ proof fn refutations_are_bounded(listed: [Branch], actual: [Game], moves_left: I
     refutations_are_bounded(listed[1..], actual[1..], moves_left)
   }
 }
+
+proof fn refutations_are_right(
+  move: FirstMove,
+  after: Analysis,
+  position: Position,
+  moves_left: Int,
+) {
+  require is_analysis_of(after, position, false, moves_left), move.forces_mate == after.forces_mate
+  require move.refutations.size == after.moves.count(defense => defense.after.forces_mate is :no)
+  require every label: Text {
+    move.refutations.has(label)
+      == any defense in after.moves { defense.label == label and defense.after.forces_mate is :no }
+  }
+
+  require if move.class is :settled(:try) {
+    after.forces_mate is :no and may_be(:try, after, false) and not may_be(:failure, after, false)
+  }
+
+  claim refutations_fit(move, position, moves_left)
+
+  answer_is_exact(after, position, false, moves_left)
+  prove every at, defense in position.moves {
+    after.moves[at].label == defense.label
+      and may_win(defense.after, true, moves_left) == (after.moves[at].after.forces_mate is not :no)
+  } by {
+    answer_is_exact(after.moves[at].after, defense.after, true, moves_left)
+  }
+
+  if move.class is :settled(:try) {
+    try_has_one_refutation(after, position, moves_left)
+    prove move.refutations.has(move.refutations[0])
+  }
+}
+
+proof fn try_has_one_refutation(after: Analysis, position: Position, moves_left: Int) {
+  require is_analysis_of(after, position, false, moves_left), after.forces_mate is :no
+  require may_be(:try, after, false), not may_be(:failure, after, false)
+  claim after.moves.count(defense => defense.after.forces_mate is :no) == 1
+  claim every defense in after.moves {
+    if defense.after.forces_mate is :no { is_only_refutation(defense.label, position, moves_left) }
+  }
+
+  prove after.mark is :complete
+  prove if moves_left <= 0 { after.moves[0].after.forces_mate is :no }
+  prove every at, defense in after.moves {
+    if defense.after.forces_mate is :no { is_only_refutation(defense.label, position, moves_left) }
+  } by {
+    prove every other, rest in after.moves { other == at or rest.after.forces_mate is :yes }
+    prove every game: Game {
+      if completes(game, position) {
+        every other, reply in game.moves { white_wins(reply, true, moves_left) == (other != at) }
+      }
+    } by {
+      prove every other, reply in game.moves {
+        white_wins(reply, true, moves_left) == (other != at)
+      } by {
+        answer_is_final(
+          after.moves[other].after,
+          position.moves[other].after,
+          true,
+          moves_left,
+          reply,
+        )
+      }
+    }
+  }
+}
