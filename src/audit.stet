@@ -3,7 +3,7 @@
 part proofs/audit
 
 import ./duals { Duals }
-import ./first_moves { Class, FirstMove, refutations_fit, true_class }
+import ./first_moves { Class, FirstMove, class_is_exact, refutations_fit, true_class }
 import ./forcing { Analysis, Gap, Turn, answer_is_final, is_analysis_of }
 import ./games { Game, completes, is_key, is_sound }
 import ./proofs/extremes { best_or_worst, extreme_decides }
@@ -34,6 +34,11 @@ pub fn audit(problem: Problem) -> Audit {
 
   // A verdict is withheld only if the problem could really turn out either way.
   claim if result.soundness is :withheld(_) { could_go_either_way(problem) }
+
+  // And a class is withheld only if the move could really have each of several.
+  claim every at, move in problem.start.moves {
+    class_is_exact(result.first_moves[at], move.after, problem.mate_in - 1)
+  }
 
   // A move's refutations are the defenses that are sure to defeat it, and a try's is its only one.
   claim result.may_have_other_first_moves == (problem.start.mark is :partial)

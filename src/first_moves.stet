@@ -1,9 +1,9 @@
 // Classifies White's first moves by how many defenses defeat each.
-part proofs/first_moves
+part proofs/first_moves, proofs/possible_classes
 
 import ./forcing { Analysis, Answer, Branch, Gap, answer_is_final, is_analysis_of }
 import ./games { Game, completes, may_fail, may_win, refutation_count, white_wins }
-import ./proofs/extremes { answer_is_exact }
+import ./proofs/extremes { answer_is_exact, best_or_worst, extreme_decides, outcome }
 import ./tree { Position }
 
 pub type Class =
@@ -33,6 +33,7 @@ pub fn classify(move: Branch, is_intended: Bool) -> FirstMove {
   claim every after: Position {
     if is_analysis_of(move.after, after, false, move.after.turn.moves_left) {
       refutations_fit(result, after, move.after.turn.moves_left)
+        and class_is_exact(result, after, move.after.turn.moves_left)
     }
   }
 
@@ -52,9 +53,11 @@ pub fn classify(move: Branch, is_intended: Bool) -> FirstMove {
   prove every after: Position {
     if is_analysis_of(move.after, after, false, move.after.turn.moves_left) {
       refutations_fit(found, after, move.after.turn.moves_left)
+        and class_is_exact(found, after, move.after.turn.moves_left)
     }
   } by {
     refutations_are_right(found, move.after, after, move.after.turn.moves_left)
+    classes_are_possible(found, move.after, after, move.after.turn.moves_left)
   }
 
   found
@@ -89,6 +92,22 @@ pub spec fn Classification.allows(self, class: Class) -> Bool {
 }
 
 // In these, the move leads to `after`, and White has `moves_left` more.
+pub spec fn class_is_exact(move: FirstMove, after: Position, moves_left: Int) -> Bool {
+  opaque
+  (every class: Class {
+    if move.class.allows(class) { could_be(class, after, move.is_intended, moves_left) }
+  })
+    and if move.class is :withheld(possible, _) {
+      possible.size >= 2 and possible[0] != possible[1]
+    }
+}
+
+pub spec fn could_be(class: Class, after: Position, is_intended: Bool, moves_left: Int) -> Bool {
+  any game: Game {
+    completes(game, after) and true_class(game, is_intended, moves_left) == class
+  }
+}
+
 pub spec fn refutations_fit(move: FirstMove, after: Position, moves_left: Int) -> Bool {
   opaque
   (move.forces_mate is :yes) == not may_fail(after, false, moves_left)

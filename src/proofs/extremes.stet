@@ -50,7 +50,7 @@ pub proof fn extreme_decides(
   }
 }
 
-spec fn outcome(analysis: Analysis, is_best: Bool) -> Bool {
+pub spec fn outcome(analysis: Analysis, is_best: Bool) -> Bool {
   if analysis.forces_mate is :unknown { is_best } else { analysis.forces_mate is :yes }
 }
 
