@@ -1,12 +1,17 @@
 // The library's entry point: `audit` says all that a problem's tree settles, and withholds the
 // rest.
-part proofs/audit
+part proofs/audit, proofs/verdict_gaps
 
 import ./duals { Duals }
 import ./first_moves { Class, FirstMove, class_is_exact, refutations_fit, true_class }
-import ./forcing { Analysis, Gap, Turn, answer_is_final, is_analysis_of }
-import ./games { Game, completes, is_key, is_sound }
+import ./forcing {
+  Analysis, Gap, Turn, answer_is_final, are_open_gaps, has_open_gap, is_analysis_of, side_after,
+}
+import ./games {
+  Game, are_alternatives, completes, could_change_verdict, is_key, is_sound, white_wins,
+}
 import ./proofs/extremes { best_or_worst, extreme_decides }
+import ./proofs/gaps as gap_proofs { next_on, tipped, with_move }
 import ./tree { Problem }
 
 pub type Soundness = sound | unsound | withheld(gaps: List<Gap>)
@@ -34,6 +39,9 @@ pub fn audit(problem: Problem) -> Audit {
 
   // A verdict is withheld only if the problem could really turn out either way.
   claim if result.soundness is :withheld(_) { could_go_either_way(problem) }
+
+  // It then names every branch that could change it, and no other.
+  claim if result.soundness is :withheld(gaps) { are_verdict_gaps(gaps, problem) }
 
   // And a class is withheld only if the move could really have each of several.
   claim every at, move in problem.start.moves {
@@ -63,7 +71,10 @@ pub fn audit(problem: Problem) -> Audit {
     verdict_is_final(verdict, start, problem, game)
   }
 
-  proof if verdict is :withheld(_) { withholding_is_needed(verdict, start, problem) }
+  proof if verdict is :withheld(gaps) {
+    withholding_is_needed(verdict, start, problem)
+    verdict_gaps_are_right(gaps, verdict, start, problem)
+  }
 
   Audit {
     soundness: verdict,
@@ -75,6 +86,7 @@ pub fn audit(problem: Problem) -> Audit {
 
 fn soundness(start: Analysis, intended: Size) -> Soundness {
   claim is_verdict_on(result, start, intended)
+  claim if result is :withheld(gaps) { are_open_gaps(gaps, start, []) }
 
   var is_open = start.mark is :partial
   for at, move in start.moves {
@@ -112,4 +124,12 @@ spec fn could_go_either_way(problem: Problem) -> Bool {
     and (any game: Game {
       completes(game, problem.start) and not is_sound(game, problem)
     })
+}
+
+spec fn are_verdict_gaps(gaps: [Gap], problem: Problem) -> Bool {
+  opaque
+  gaps.size > 0 and every gap: Gap {
+    gaps.has(gap)
+      == (gap.side == side_after(gap.line, true) and could_change_verdict(gap.line, problem))
+  }
 }

@@ -1,4 +1,6 @@
 // Works out whether White can force mate from a position, and which gaps leave that open.
+part proofs/forcing
+
 import ./games { Game, completes, white_wins }
 import ./tree { Mark, Position }
 
@@ -72,19 +74,38 @@ pub fn Analysis.labels_with(self, answer: Answer) -> List<Text> {
 // Returns the gaps that could change how many of this position's moves succeed: its own unlisted
 // moves, and the gaps that leave a listed move's answer unknown. `line` leads to the position.
 pub fn Analysis.open_gaps(self, take line: Line) -> List<Gap> {
+  claim are_open_gaps(result, self, old line)
+
   var path = line, gaps = List<Gap>()
   @add_open_gaps(edit path, edit gaps)
   gaps
 }
 
 fn Analysis.add_open_gaps(self, edit line: Line, edit gaps: List<Gap>) {
+  claim line == old line
+  claim gaps.size >= (old gaps).size + if has_open_gap(self) { 1 } else { 0 }
+  claim every gap: Gap {
+    gaps.has(gap) == ((old gaps).has(gap) or is_open_below(gap, self, line))
+  }
+
   if @mark is :partial { gaps.push(Gap { line, side: @turn.side }) }
-  for move in @moves {
+  for at, move in @moves {
+    invariant line == old line
+    invariant gaps.size >= (old gaps).size + if has_open_gap_before(at, self) { 1 } else { 0 }
+    invariant every gap: Gap {
+      gaps.has(gap) == ((old gaps).has(gap) or is_open_before(at, gap, self, line))
+    }
+
     if move.after.forces_mate is not :unknown { continue }
     line.push(move.label)
     move.after.add_open_gaps(edit line, edit gaps)
     _ = line.pop()
   }
+}
+
+// The side that's to move at the end of a line from a position.
+pub spec fn side_after(line: [Text], is_whites_turn: Bool) -> Side {
+  if (line.size % 2 == 0) == is_whites_turn { :white } else { :black }
 }
 
 // Says that each answer in the analysis follows from the answers for the position's moves.

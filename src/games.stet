@@ -30,6 +30,28 @@ pub spec fn completes(game: Game, position: Position) -> Bool {
   }
 }
 
+// Do these two games for one position differ in nothing but the unlisted moves at the end of
+// `line`?
+pub spec fn differ_only_at(line: [Text], a: Game, b: Game, position: Position) -> Bool {
+  if line.size == 0 {
+    return every at in 0..position.moves.size { a.moves.get(at) == b.moves.get(at) }
+  }
+
+  a.moves.size == b.moves.size and every at in 0..a.moves.size {
+    if at < position.moves.size and position.moves[at].label == line[0] {
+      differ_only_at(line[1..], a.moves[at], b.moves[at], position.moves[at].after)
+    } else {
+      a.moves[at] == b.moves[at]
+    }
+  }
+}
+
+// Could both games come of exploring the tree, with only the branch at `line` turning out
+// differently?
+pub spec fn are_alternatives(line: [Text], a: Game, b: Game, position: Position) -> Bool {
+  completes(a, position) and completes(b, position) and differ_only_at(line, a, b, position)
+}
+
 // Is there a way of filling the gaps in which White forces mate from this position?
 pub spec fn may_win(position: Position, is_whites_turn: Bool, moves_left: Int) -> Bool {
   any game: Game {
@@ -52,6 +74,14 @@ pub spec fn is_key(game: Game, first_move: Int, mate_in: Int) -> Bool {
 pub spec fn is_sound(game: Game, problem: Problem) -> Bool {
   is_key(game, problem.intended, problem.mate_in) and every at in 0..game.moves.size {
     at == problem.intended or not is_key(game, at, problem.mate_in)
+  }
+}
+
+pub spec fn could_change_verdict(line: [Text], problem: Problem) -> Bool {
+  any a: Game {
+    any b: Game {
+      are_alternatives(line, a, b, problem.start) and is_sound(a, problem) != is_sound(b, problem)
+    }
   }
 }
 

@@ -17,7 +17,7 @@ pub spec fn best_or_worst(position: Position, is_whites_turn: Bool, is_best: Boo
 }
 
 // At best White mates at once, or Black allows that. At worst the move stalemates.
-spec fn extra_move(is_whites_turn: Bool, is_best: Bool) -> Game {
+pub spec fn extra_move(is_whites_turn: Bool, is_best: Bool) -> Game {
   ending = Game { is_mate: is_best, moves: [] }
   if is_best and not is_whites_turn { Game { is_mate: false, moves: [ending] } } else { ending }
 }
