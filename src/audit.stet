@@ -3,7 +3,9 @@
 part proofs/audit, proofs/verdict_gaps
 
 import ./duals { Duals }
-import ./first_moves { Class, FirstMove, class_is_exact, refutations_fit, true_class }
+import ./first_moves {
+  Class, FirstMove, class_is_exact, gaps_are_exact, refutations_fit, true_class,
+}
 import ./forcing {
   Analysis, Gap, Turn, answer_is_final, are_open_gaps, has_open_gap, is_analysis_of, side_after,
 }
@@ -46,6 +48,11 @@ pub fn audit(problem: Problem) -> Audit {
   // And a class is withheld only if the move could really have each of several.
   claim every at, move in problem.start.moves {
     class_is_exact(result.first_moves[at], move.after, problem.mate_in - 1)
+  }
+
+  // It too names every branch that could change it, and no other.
+  claim every at, move in problem.start.moves {
+    gaps_are_exact(result.first_moves[at], move.after, problem.mate_in - 1)
   }
 
   // A move's refutations are the defenses that are sure to defeat it, and a try's is its only one.

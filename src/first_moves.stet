@@ -1,9 +1,15 @@
 // Classifies White's first moves by how many defenses defeat each.
-part proofs/first_moves, proofs/possible_classes
+part proofs/first_moves, proofs/possible_classes, proofs/class_gaps
 
-import ./forcing { Analysis, Answer, Branch, Gap, answer_is_final, is_analysis_of }
-import ./games { Game, completes, may_fail, may_win, refutation_count, white_wins }
+import ./forcing {
+  Analysis, Answer, Branch, Gap, Side, answer_is_final, are_open_gaps, has_open_gap, is_analysis_of,
+  is_open, side_after,
+}
+import ./games {
+  Game, are_alternatives, completes, may_fail, may_win, refutation_count, white_wins,
+}
 import ./proofs/extremes { answer_is_exact, best_or_worst, extreme_decides, outcome }
+import ./proofs/gaps as gap_proofs { next_on, tipped, with_move }
 import ./tree { Position }
 
 pub type Class =
@@ -34,6 +40,7 @@ pub fn classify(move: Branch, is_intended: Bool) -> FirstMove {
     if is_analysis_of(move.after, after, false, move.after.turn.moves_left) {
       refutations_fit(result, after, move.after.turn.moves_left)
         and class_is_exact(result, after, move.after.turn.moves_left)
+        and gaps_are_exact(result, after, move.after.turn.moves_left)
     }
   }
 
@@ -54,10 +61,12 @@ pub fn classify(move: Branch, is_intended: Bool) -> FirstMove {
     if is_analysis_of(move.after, after, false, move.after.turn.moves_left) {
       refutations_fit(found, after, move.after.turn.moves_left)
         and class_is_exact(found, after, move.after.turn.moves_left)
+        and gaps_are_exact(found, after, move.after.turn.moves_left)
     }
   } by {
     refutations_are_right(found, move.after, after, move.after.turn.moves_left)
     classes_are_possible(found, move.after, after, move.after.turn.moves_left)
+    class_gaps_are_right(found, move.after, after, move.after.turn.moves_left)
   }
 
   found
@@ -105,6 +114,32 @@ pub spec fn class_is_exact(move: FirstMove, after: Position, moves_left: Int) ->
 pub spec fn could_be(class: Class, after: Position, is_intended: Bool, moves_left: Int) -> Bool {
   any game: Game {
     completes(game, after) and true_class(game, is_intended, moves_left) == class
+  }
+}
+
+pub spec fn gaps_are_exact(move: FirstMove, after: Position, moves_left: Int) -> Bool {
+  opaque
+  :withheld(_, gaps) = move.class else return true
+  gaps.size > 0 and every gap: Gap {
+    gaps.has(gap)
+      == (gap.line.size > 0
+        and gap.line[0] == move.label
+        and gap.side == side_after(gap.line, true)
+        and could_change_class(gap.line[1..], after, move.is_intended, moves_left))
+  }
+}
+
+pub spec fn could_change_class(
+  line: [Text],
+  after: Position,
+  is_intended: Bool,
+  moves_left: Int,
+) -> Bool {
+  any a: Game {
+    any b: Game {
+      are_alternatives(line, a, b, after)
+        and true_class(a, is_intended, moves_left) != true_class(b, is_intended, moves_left)
+    }
   }
 }
 
