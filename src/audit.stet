@@ -2,7 +2,7 @@
 // rest.
 part proofs/audit, proofs/verdict_gaps
 
-import ./duals { Duals }
+import ./duals { Duals, are_sure_duals }
 import ./first_moves {
   Class, FirstMove, class_is_exact, gaps_are_exact, refutations_fit, true_class,
 }
@@ -61,6 +61,13 @@ pub fn audit(problem: Problem) -> Audit {
     result.first_moves[at].is_intended == (at == problem.intended)
       and refutations_fit(result.first_moves[at], move.after, problem.mate_in - 1)
   }
+
+  // No further exploring can overturn a dual, and one that it can't overturn is given.
+  claim are_sure_duals(
+    result.duals.proven,
+    problem.start.moves[problem.intended],
+    problem.mate_in - 1,
+  )
 
   start = forcing.analyze(problem.start, Turn.first(problem.mate_in))
   verdict = soundness(start, problem.intended)

@@ -1,6 +1,11 @@
 // Finds the duals in the intended solution: the intended key, every defense, and every White move
 // that still mates in time.
-import ./forcing { Analysis, Branch, Gap, Line }
+part proofs/duals
+
+import ./forcing { Analysis, Branch, Gap, Line, answer_is_final, is_analysis_of }
+import ./games { Game, completes, is_dual_move, is_sure_dual, steps_of, white_wins }
+import ./proofs/extremes { best_or_worst, extreme_decides }
+import ./tree { Move, Position }
 
 // At the end of `line`, each of `moves` is proven to win, and there are at least two.
 pub data Dual { line: Line, moves: List<Text> }
@@ -12,16 +17,39 @@ pub data Duals {
 }
 
 pub fn find(intended: Branch) -> Duals {
+  claim every move: Move {
+    if move.label == intended.label
+        and is_analysis_of(intended.after, move.after, false, intended.after.turn.moves_left) {
+      are_sure_duals(result.proven, move, intended.after.turn.moves_left)
+    }
+  }
+
   var search = Search {}
   search.follow(intended, is_certain: true)
+  prove every move: Move {
+    if move.label == intended.label
+        and is_analysis_of(intended.after, move.after, false, intended.after.turn.moves_left) {
+      are_sure_duals(search.found.proven, move, intended.after.turn.moves_left)
+    }
+  } by {
+    duals_are_right(search.found.proven, intended, move, intended.after.turn.moves_left)
+  }
+
   search.found
 }
 
 type Search { line: Line = [], found: Duals = Duals {} }
+  claim every dual in @found.proven { dual.moves.size >= 2 }
 
 // Follows a move if it may be part of the solution. `is_certain` says that the position before it
 // is proven to be in the solution.
 fn Search.follow(edit self, move: Branch, is_certain: Bool) {
+  claim @line == old @line
+  claim every choice: Choice {
+    lists(@found.proven, choice)
+      == (lists(old @found.proven, choice) or (is_certain and is_proven_after(choice, move, @line)))
+  }
+
   if move.after.forces_mate is :no { return }
 
   @line.push(move.label)
@@ -30,6 +58,13 @@ fn Search.follow(edit self, move: Branch, is_certain: Bool) {
 }
 
 fn Search.visit(edit self, position: Analysis, is_certain: Bool) {
+  claim @line == old @line
+  claim every choice: Choice {
+    lists(@found.proven, choice)
+      == (lists(old @found.proven, choice)
+        or (is_certain and is_proven_below(choice, position, @line)))
+  }
+
   // An unlisted White move may win too, and an unlisted defense may allow two mates.
   if position.mark is :partial {
     @found.gaps.push(Gap { line: @line, side: position.turn.side })
@@ -40,5 +75,33 @@ fn Search.visit(edit self, position: Analysis, is_certain: Bool) {
     if moves.size >= 2 { @found.proven.push(Dual { line: @line, moves }) }
   }
 
-  for move in position.moves { @follow(move, is_certain) }
+  for at, move in position.moves {
+    invariant @line == old @line
+    invariant every choice: Choice {
+      lists(@found.proven, choice)
+        == (lists(old @found.proven, choice)
+          or (is_certain and is_proven_before(at, choice, position, @line)))
+    }
+
+    @follow(move, is_certain)
+  }
+}
+
+// The move `label`, played at the end of `line`.
+pub spec data Choice { line: List<Text>, label: Text }
+
+pub spec fn lists(duals: [Dual], choice: Choice) -> Bool {
+  any dual in duals { dual.line == choice.line and dual.moves.has(choice.label) }
+}
+
+// The duals hold just the moves that are part of a dual however the gaps are filled. White has
+// `moves_left` more moves after the intended one.
+pub spec fn are_sure_duals(duals: [Dual], intended: Move, moves_left: Int) -> Bool {
+  opaque
+  (every dual in duals { dual.moves.size >= 2 }) and every choice: Choice {
+    lists(duals, choice)
+      == (choice.line.size > 0
+        and choice.line[0] == intended.label
+        and is_sure_dual(choice.line[1..] + [choice.label], intended.after, moves_left))
+  }
 }

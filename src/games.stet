@@ -89,3 +89,41 @@ pub spec fn could_change_verdict(line: [Text], problem: Problem) -> Bool {
 pub spec fn refutation_count(after: Game, moves_left: Int) -> Int {
   after.moves.count(defense => not white_wins(defense, true, moves_left))
 }
+
+// A line of play in a game, as the index of each move. Unlike labels, it can reach unlisted moves.
+pub spec data Route { steps: List<Int> }
+
+// Returns the steps for a line of labels. One that isn't listed gives a step that no game has.
+pub spec fn steps_of(line: [Text], position: Position) -> [Int] {
+  claim (result.size == 0) == (line.size == 0)
+
+  if line.size == 0 { return [] }
+  at = position.moves.find_where(move => move.label == line[0]) else return [-1]
+  [at] + steps_of(line[1..], position.moves[at].after)
+}
+
+// Does White force mate at every point of this line, and is its last move one of several White
+// moves that do?
+pub spec fn is_dual_move(steps: [Int], game: Game, is_whites_turn: Bool, moves_left: Int) -> Bool {
+  if steps.size == 0 or steps[0] < 0 or steps[0] >= game.moves.size { return false }
+  if not white_wins(game, is_whites_turn, moves_left) { return false }
+
+  next_left = if is_whites_turn { moves_left - 1 } else { moves_left }
+  if steps.size > 1 {
+    return is_dual_move(steps[1..], game.moves[steps[0]], not is_whites_turn, next_left)
+  }
+
+  is_whites_turn
+    and white_wins(game.moves[steps[0]], false, next_left)
+    and any other in 0..game.moves.size {
+      other != steps[0] and white_wins(game.moves[other], false, next_left)
+    }
+}
+
+// Is the line's last move part of a dual, however the gaps are filled? The line begins with a
+// defense to the White move that led to `after`.
+pub spec fn is_sure_dual(line: [Text], after: Position, moves_left: Int) -> Bool {
+  every game: Game {
+    if completes(game, after) { is_dual_move(steps_of(line, after), game, false, moves_left) }
+  }
+}
