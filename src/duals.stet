@@ -1,10 +1,16 @@
 // Finds the duals in the intended solution: the intended key, every defense, and every White move
 // that still mates in time.
-part proofs/duals
+part proofs/duals, proofs/dual_gaps
 
-import ./forcing { Analysis, Branch, Gap, Line, answer_is_final, is_analysis_of }
-import ./games { Game, completes, is_dual_move, is_sure_dual, steps_of, white_wins }
+import ./forcing {
+  Analysis, Branch, Gap, Line, Side, answer_is_final, is_analysis_of, is_open, side_after,
+}
+import ./games {
+  Game, Route, are_alternatives, completes, could_change_duals, is_dual_move, is_sure_dual,
+  steps_of, white_wins,
+}
 import ./proofs/extremes { best_or_worst, extreme_decides }
+import ./proofs/gaps as gap_proofs { steered }
 import ./tree { Move, Position }
 
 // At the end of `line`, each of `moves` is proven to win, and there are at least two.
@@ -21,6 +27,7 @@ pub fn find(intended: Branch) -> Duals {
     if move.label == intended.label
         and is_analysis_of(intended.after, move.after, false, intended.after.turn.moves_left) {
       are_sure_duals(result.proven, move, intended.after.turn.moves_left)
+        and are_dual_gaps(result.gaps, move, intended.after.turn.moves_left)
     }
   }
 
@@ -30,9 +37,11 @@ pub fn find(intended: Branch) -> Duals {
     if move.label == intended.label
         and is_analysis_of(intended.after, move.after, false, intended.after.turn.moves_left) {
       are_sure_duals(search.found.proven, move, intended.after.turn.moves_left)
+        and are_dual_gaps(search.found.gaps, move, intended.after.turn.moves_left)
     }
   } by {
     duals_are_right(search.found.proven, intended, move, intended.after.turn.moves_left)
+    dual_gaps_are_right(search.found.gaps, intended, move, intended.after.turn.moves_left)
   }
 
   search.found
@@ -45,6 +54,10 @@ type Search { line: Line = [], found: Duals = Duals {} }
 // is proven to be in the solution.
 fn Search.follow(edit self, move: Branch, is_certain: Bool) {
   claim @line == old @line
+  claim every gap: Gap {
+    @found.gaps.has(gap) == ((old @found.gaps).has(gap) or is_reached_after(gap, move, @line))
+  }
+
   claim every choice: Choice {
     lists(@found.proven, choice)
       == (lists(old @found.proven, choice) or (is_certain and is_proven_after(choice, move, @line)))
@@ -59,6 +72,10 @@ fn Search.follow(edit self, move: Branch, is_certain: Bool) {
 
 fn Search.visit(edit self, position: Analysis, is_certain: Bool) {
   claim @line == old @line
+  claim every gap: Gap {
+    @found.gaps.has(gap) == ((old @found.gaps).has(gap) or is_reached_below(gap, position, @line))
+  }
+
   claim every choice: Choice {
     lists(@found.proven, choice)
       == (lists(old @found.proven, choice)
@@ -77,6 +94,11 @@ fn Search.visit(edit self, position: Analysis, is_certain: Bool) {
 
   for at, move in position.moves {
     invariant @line == old @line
+    invariant every gap: Gap {
+      @found.gaps.has(gap)
+        == ((old @found.gaps).has(gap) or is_reached_before(at, gap, position, @line))
+    }
+
     invariant every choice: Choice {
       lists(@found.proven, choice)
         == (lists(old @found.proven, choice)
@@ -103,5 +125,16 @@ pub spec fn are_sure_duals(duals: [Dual], intended: Move, moves_left: Int) -> Bo
       == (choice.line.size > 0
         and choice.line[0] == intended.label
         and is_sure_dual(choice.line[1..] + [choice.label], intended.after, moves_left))
+  }
+}
+
+pub spec fn are_dual_gaps(gaps: [Gap], intended: Move, moves_left: Int) -> Bool {
+  opaque
+  every gap: Gap {
+    gaps.has(gap)
+      == (gap.line.size > 0
+        and gap.line[0] == intended.label
+        and gap.side == side_after(gap.line, true)
+        and could_change_duals(gap.line[1..], intended.after, moves_left))
   }
 }

@@ -90,10 +90,8 @@ pub spec fn refutation_count(after: Game, moves_left: Int) -> Int {
   after.moves.count(defense => not white_wins(defense, true, moves_left))
 }
 
-// A line of play in a game, as the index of each move. Unlike labels, it can reach unlisted moves.
-pub spec data Route { steps: List<Int> }
-
-// Returns the steps for a line of labels. One that isn't listed gives a step that no game has.
+// Turns a line's labels into steps, which are indexes of moves and so can reach unlisted ones too.
+// A label that isn't listed gives a step that no game has.
 pub spec fn steps_of(line: [Text], position: Position) -> [Int] {
   claim (result.size == 0) == (line.size == 0)
 
@@ -125,5 +123,19 @@ pub spec fn is_dual_move(steps: [Int], game: Game, is_whites_turn: Bool, moves_l
 pub spec fn is_sure_dual(line: [Text], after: Position, moves_left: Int) -> Bool {
   every game: Game {
     if completes(game, after) { is_dual_move(steps_of(line, after), game, false, moves_left) }
+  }
+}
+
+pub spec data Route { steps: List<Int> }
+
+// Could the branch at `line` add a dual, or a move to one, anywhere after the same White move?
+pub spec fn could_change_duals(line: [Text], after: Position, moves_left: Int) -> Bool {
+  any a: Game {
+    any b: Game {
+      are_alternatives(line, a, b, after) and any route: Route {
+        is_dual_move(route.steps, a, false, moves_left)
+          != is_dual_move(route.steps, b, false, moves_left)
+      }
+    }
   }
 }

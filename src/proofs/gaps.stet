@@ -66,7 +66,7 @@ pub spec fn next_on(line: [Text], side: Side, analysis: Analysis) -> Int {
 
 // Fills the gap at the end of `line` with `extra`, and each other gap so that the side that could
 // leave the line gains nothing by it.
-pub spec fn steered(line: [Text], extra: Game, position: Position, is_whites_turn: Bool) -> Game {
+pub spec fn steered(line: [Text], extra: [Game], position: Position, is_whites_turn: Bool) -> Game {
   listed = position.moves.map(move => {
     if line.size > 0 and move.label == line[0] {
       steered(line[1..], extra, move.after, not is_whites_turn)
@@ -75,20 +75,21 @@ pub spec fn steered(line: [Text], extra: Game, position: Position, is_whites_tur
     }
   })
 
-  unlisted = if line.size == 0 { extra } else { extra_move(is_whites_turn, not is_whites_turn) }
+  unlisted = if line.size == 0 { extra } else { [extra_move(is_whites_turn, not is_whites_turn)] }
   Game {
     is_mate: position.mark is :mate,
-    moves: if position.mark is :partial { listed + [unlisted] } else { listed },
+    moves: if position.mark is :partial { listed + unlisted } else { listed },
   }
 }
 
 pub proof fn steering_gives_alternatives(
   line: [Text],
-  first: Game,
-  second: Game,
+  first: [Game],
+  second: [Game],
   position: Position,
   is_whites_turn: Bool,
 ) {
+  require first.size > 0, second.size > 0
   claim are_alternatives(
     line,
     steered(line, first, position, is_whites_turn),
@@ -125,7 +126,7 @@ proof fn extreme_completes(position: Position, is_whites_turn: Bool, is_best: Bo
 pub spec fn tipped(line: [Text], position: Position, is_whites_turn: Bool, is_best: Bool) -> Game {
   steered(
     line,
-    extra_move(side_after(line, is_whites_turn) is :white, is_best),
+    [extra_move(side_after(line, is_whites_turn) is :white, is_best)],
     position,
     is_whites_turn,
   )
@@ -142,8 +143,8 @@ pub proof fn tipping_gives_alternatives(line: [Text], position: Position, is_whi
   is_whites_gap = side_after(line, is_whites_turn) is :white
   steering_gives_alternatives(
     line,
-    extra_move(is_whites_gap, true),
-    extra_move(is_whites_gap, false),
+    [extra_move(is_whites_gap, true)],
+    [extra_move(is_whites_gap, false)],
     position,
     is_whites_turn,
   )
