@@ -2,7 +2,7 @@
 // rest.
 part proofs/audit, proofs/verdict_gaps
 
-import ./duals { Duals, are_dual_gaps, are_sure_duals }
+import ./duals { Duals, are_all_duals, are_dual_gaps, are_sure_duals }
 import ./first_moves {
   Class, FirstMove, class_is_exact, gaps_are_exact, refutations_fit, true_class,
 }
@@ -71,6 +71,11 @@ pub fn audit(problem: Problem) -> Audit {
 
   // The duals name every branch that could change them, and no other.
   claim are_dual_gaps(result.duals.gaps, problem.start.moves[problem.intended], problem.mate_in - 1)
+
+  // If they name none, no dual is left to be found.
+  claim if result.duals.gaps.is_empty() {
+    are_all_duals(result.duals.proven, problem.start.moves[problem.intended], problem.mate_in - 1)
+  }
 
   start = forcing.analyze(problem.start, Turn.first(problem.mate_in))
   verdict = soundness(start, problem.intended)

@@ -1,6 +1,6 @@
 // Finds the duals in the intended solution: the intended key, every defense, and every White move
 // that still mates in time.
-part proofs/duals, proofs/dual_gaps
+part proofs/search, proofs/duals, proofs/dual_gaps, proofs/no_dual_gaps
 
 import ./forcing {
   Analysis, Branch, Gap, Line, Side, answer_is_final, is_analysis_of, is_open, side_after,
@@ -23,25 +23,12 @@ pub data Duals {
 }
 
 pub fn find(intended: Branch) -> Duals {
-  claim every move: Move {
-    if move.label == intended.label
-        and is_analysis_of(intended.after, move.after, false, intended.after.turn.moves_left) {
-      are_sure_duals(result.proven, move, intended.after.turn.moves_left)
-        and are_dual_gaps(result.gaps, move, intended.after.turn.moves_left)
-    }
-  }
+  claim every move: Move { duals_fit(result, intended, move) }
 
   var search = Search {}
   search.follow(intended, is_certain: true)
-  prove every move: Move {
-    if move.label == intended.label
-        and is_analysis_of(intended.after, move.after, false, intended.after.turn.moves_left) {
-      are_sure_duals(search.found.proven, move, intended.after.turn.moves_left)
-        and are_dual_gaps(search.found.gaps, move, intended.after.turn.moves_left)
-    }
-  } by {
-    duals_are_right(search.found.proven, intended, move, intended.after.turn.moves_left)
-    dual_gaps_are_right(search.found.gaps, intended, move, intended.after.turn.moves_left)
+  prove every move: Move { duals_fit(search.found, intended, move) } by {
+    search_is_right(search.found, intended, move)
   }
 
   search.found
@@ -53,15 +40,7 @@ type Search { line: Line = [], found: Duals = Duals {} }
 // Follows a move if it may be part of the solution. `is_certain` says that the position before it
 // is proven to be in the solution.
 fn Search.follow(edit self, move: Branch, is_certain: Bool) {
-  claim @line == old @line
-  claim every gap: Gap {
-    @found.gaps.has(gap) == ((old @found.gaps).has(gap) or is_reached_after(gap, move, @line))
-  }
-
-  claim every choice: Choice {
-    lists(@found.proven, choice)
-      == (lists(old @found.proven, choice) or (is_certain and is_proven_after(choice, move, @line)))
-  }
+  claim @line == old @line and has_followed(@found, old @found, move, @line, is_certain)
 
   if move.after.forces_mate is :no { return }
 
@@ -71,16 +50,7 @@ fn Search.follow(edit self, move: Branch, is_certain: Bool) {
 }
 
 fn Search.visit(edit self, position: Analysis, is_certain: Bool) {
-  claim @line == old @line
-  claim every gap: Gap {
-    @found.gaps.has(gap) == ((old @found.gaps).has(gap) or is_reached_below(gap, position, @line))
-  }
-
-  claim every choice: Choice {
-    lists(@found.proven, choice)
-      == (lists(old @found.proven, choice)
-        or (is_certain and is_proven_below(choice, position, @line)))
-  }
+  claim @line == old @line and has_visited(@found, old @found, position, @line, is_certain)
 
   // An unlisted White move may win too, and an unlisted defense may allow two mates.
   if position.mark is :partial {
@@ -94,18 +64,22 @@ fn Search.visit(edit self, position: Analysis, is_certain: Bool) {
 
   for at, move in position.moves {
     invariant @line == old @line
-    invariant every gap: Gap {
-      @found.gaps.has(gap)
-        == ((old @found.gaps).has(gap) or is_reached_before(at, gap, position, @line))
-    }
-
-    invariant every choice: Choice {
-      lists(@found.proven, choice)
-        == (lists(old @found.proven, choice)
-          or (is_certain and is_proven_before(at, choice, position, @line)))
-    }
+    invariant has_visited_before(at, @found, old @found, position, @line, is_certain)
 
     @follow(move, is_certain)
+  }
+}
+
+// What `find` promises, if `branch` is the analysis of the intended move.
+pub spec fn duals_fit(duals: Duals, branch: Branch, intended: Move) -> Bool {
+  moves_left = branch.after.turn.moves_left
+  if branch.label == intended.label
+      and is_analysis_of(branch.after, intended.after, false, moves_left) {
+    are_sure_duals(duals.proven, intended, moves_left)
+      and are_dual_gaps(duals.gaps, intended, moves_left)
+      and (duals.gaps.size > 0 or are_all_duals(duals.proven, intended, moves_left))
+  } else {
+    true
   }
 }
 
@@ -136,5 +110,21 @@ pub spec fn are_dual_gaps(gaps: [Gap], intended: Move, moves_left: Int) -> Bool 
         and gap.line[0] == intended.label
         and gap.side == side_after(gap.line, true)
         and could_change_duals(gap.line[1..], intended.after, moves_left))
+  }
+}
+
+// However the gaps are filled, every move of every dual is among these.
+pub spec fn are_all_duals(duals: [Dual], intended: Move, moves_left: Int) -> Bool {
+  opaque
+  every game: Game {
+    every route: Route {
+      if completes(game, intended.after) and is_dual_move(route.steps, game, false, moves_left) {
+        any choice: Choice {
+          lists(duals, choice)
+            and choice.line.size > 0
+            and steps_of(choice.line[1..] + [choice.label], intended.after) == route.steps
+        }
+      }
+    }
   }
 }
