@@ -1,12 +1,12 @@
 // Checks the audit against brute force. The model fills a tree's gaps in every way that could make
 // a difference, and judges each finished game by the spec's words. What all of them agree on has to
 // be settled, and the rest has to be withheld, naming just the gaps whose filling changes it.
-import random
-import ./audit
-import ./duals { Dual }
-import ./first_moves { Class }
+import ./audit { Audit }
+import ./drawn { Drawer, other }
+import ./duals { Dual, Duals }
+import ./first_moves { Class, FirstMove }
 import ./forcing { Gap, Line, Side }
-import ./tree { Move, Position, Problem }
+import ./tree { Position, Problem }
 
 // A position of a fully explored game, and the move that led to it. One with no replies is a mate
 // or a stalemate.
@@ -70,10 +70,6 @@ fn fillings(side: Side, has_listed_moves: Bool) -> List<List<Game>> {
   choices
 }
 
-fn other(side: Side) -> Side {
-  if side is :white { :black } else { :white }
-}
-
 data Hole { gap: Gap, fillings: List<List<Game>> }
 
 // Lists every gap, whether it matters or not, with a position's own before those below it.
@@ -135,96 +131,133 @@ fn common_choices(line: Line, lists: [List<Dual>]) -> List<Text> {
   })
 }
 
-fn check_against_model(problem: Problem) {
-  found = audit.audit(problem)
+fn Futures.first_move(self, problem: Problem, at: Size) -> FirstMove {
+  n = problem.mate_in
+  move = problem.start.moves[at]
+  intended = problem.start.moves[problem.intended].label
+  classes = @games.map(game => class_of(game.replies[at], n, intended))
+  possible = Class.all.filter(class => classes.has(class))
+  won = @games.map(game => wins(game.replies[at], n))
+  lists = @games.map(game => refutations(game.replies[at], n))
+  FirstMove {
+    label: move.label,
+    is_intended: move.label == intended,
+    forces_mate: if not won.has(false) { :yes } else if won.has(true) { :unknown } else { :no },
+    class: if possible is [class] {
+      :settled(class)
+    } else {
+      :withheld(possible, @deciding(classes))
+    },
+    refutations: move.after.moves
+      .map(defense => defense.label)
+      .filter(label => lists.all(list => list.has(label))),
+  }
+}
+
+// Its time is exponential in the number of gaps.
+pub fn model_audit(problem: Problem) -> Audit {
   futures = futures_of(problem.start)
   n = problem.mate_in
   intended = problem.start.moves[problem.intended].label
-
   verdicts = futures.games.map(game => is_sound(game, n, intended))
-  expect found.soundness
-    == if not verdicts.has(false) {
+  lists = futures.games.map(game => duals_after(game.replies[problem.intended], n, []))
+  Audit {
+    soundness: if not verdicts.has(false) {
       :sound
     } else if not verdicts.has(true) {
       :unsound
     } else {
       :withheld(futures.deciding(verdicts))
-    }
-
-  expect found.first_moves.map(move => move.label) == problem.start.moves.map(move => move.label)
-  expect found.may_have_other_first_moves
-    == futures.games.any(game => game.replies.size > found.first_moves.size)
-  for at, move in found.first_moves {
-    classes = futures.games.map(game => class_of(game.replies[at], n, intended))
-    possible = Class.all.filter(class => classes.has(class))
-    expect move.class
-      == if possible is [class] {
-        :settled(class)
-      } else {
-        :withheld(possible, futures.deciding(classes))
-      }
-
-    won = futures.games.map(game => wins(game.replies[at], n))
-    expect move.forces_mate
-      == if not won.has(false) { :yes } else if won.has(true) { :unknown } else { :no }
-    expect move.is_intended == (move.label == intended)
-
-    lists = futures.games.map(game => refutations(game.replies[at], n))
-    listed = problem.start.moves[at].after.moves.map(defense => defense.label)
-    expect move.refutations == listed.filter(label => lists.all(list => list.has(label)))
+    },
+    first_moves: List.filled_by(problem.start.moves.size, at => futures.first_move(problem, at)),
+    may_have_other_first_moves: futures.games.any(
+      game => game.replies.size > problem.start.moves.size
+    ),
+    duals: Duals {
+      proven: lists[0]
+        .map(dual => Dual { line: dual.line, moves: common_choices(dual.line, lists) })
+        .filter(dual => dual.moves.size > 1),
+      gaps: futures.deciding(lists),
+    },
   }
-
-  lists = futures.games.map(game => duals_after(game.replies[problem.intended], n, []))
-  expect found.duals.gaps == futures.deciding(lists)
-  expect found.duals.proven
-    == lists[0]
-      .map(dual => Dual { line: dual.line, moves: common_choices(dual.line, lists) })
-      .filter(dual => dual.moves.size > 1)
 }
 
-// Favors White, so that long solutions and duals are common. `gaps_left` keeps the brute force
-// small.
-fn random_position(edit rng: random.Rng, side: Side, depth: Int, edit gaps_left: Int) -> Position {
-  if depth == 0 or rng.below(10) < if side is :black { 4 } else { 1 } {
-    if gaps_left > 0 and rng.below(6) == 0 {
-      gaps_left -= 1
-      return Position.partial([])
-    }
-
-    return if rng.below(5) == 0 { Position.stalemate() } else { Position.mate() }
-  }
-
-  random_choice(edit rng, side, depth, edit gaps_left)
+fn checked_audit(problem: Problem) -> Audit {
+  found = audit.audit(problem)
+  expect found == model_audit(problem)
+  found
 }
 
-fn random_choice(edit rng: random.Rng, side: Side, depth: Int, edit gaps_left: Int) -> Position {
-  is_partial = gaps_left > 0 and rng.below(4) == 0
-  if is_partial { gaps_left -= 1 }
-
-  var moves = List<Move>()
-  for at in 0..=rng.below(3) {
-    after = random_position(edit rng, other(side), depth - 1, edit gaps_left)
-    moves.push(Move { label: "m{at}", after })
-  }
-
-  if is_partial { Position.partial(moves) } else { Position.complete(moves) }
-}
+// The trees have to reach all 3 verdicts, 4 classes, 5 withheld mixes and 4 states of the duals.
+const feature_count = 16
 
 test "the audit settles just what every way of filling the gaps agrees on" {
-  var rng = random.new(1), seen = Set<Text>()
-  for _ in 0..2000 {
-    var gaps_left = rng.below(5)
-    start = random_choice(edit rng, :white, 1 + rng.below(6), edit gaps_left)
-    problem = Problem.new(1 + rng.below(3), start, "m{rng.below(start.moves.size)}")
-    check_against_model(problem)
-    seen.extend(features(audit.audit(problem)))
-  }
-
-  // The trees have to reach all 3 verdicts, 4 classes, 5 withheld mixes and 4 states of the duals.
-  expect seen.size == 16
+  var drawer = Drawer.new(1), seen = Set<Text>()
+  for _ in 0..2000 { seen.extend(features(checked_audit(drawer.small_problem()))) }
+  expect seen.size == feature_count
 }
 
-fn features(found: audit.Audit) -> List<Text> {
+test "so it does for long and wide solutions" {
+  var drawer = Drawer.new(2), seen = Set<Text>()
+  var deepest_dual = 0, deepest_gap = 0, most_choices = 0, most_refutations = 0
+  for _ in 0..200 {
+    found = checked_audit(drawer.long_problem(most_gaps: 3))
+    seen.extend(features(found))
+    for dual in found.duals.proven {
+      deepest_dual = max(deepest_dual, dual.line.size)
+      most_choices = max(most_choices, dual.moves.size)
+    }
+
+    for move in found.first_moves {
+      most_refutations = max(most_refutations, move.refutations.size)
+    }
+
+    if found.soundness is :withheld(gaps) {
+      for gap in gaps { deepest_gap = max(deepest_gap, gap.line.size) }
+    }
+  }
+
+  expect seen.size == feature_count
+  expect deepest_dual >= 20 and deepest_gap >= 20 and most_choices >= 6 and most_refutations >= 6
+}
+
+test "so it does for any seed" (seed: u64) {
+  var drawer = Drawer.new(seed)
+  _ = checked_audit(drawer.small_problem())
+  _ = checked_audit(drawer.long_problem(most_gaps: 2))
+}
+
+test "with too many gaps for brute force, what's settled holds once they're all explored" (
+  seed: u64,
+) {
+  var drawer = Drawer.new(seed)
+  problem = drawer.long_problem(most_gaps: 100)
+  intended = problem.start.moves[problem.intended].label
+  found = audit.audit(problem)
+  truth =
+    model_audit(Problem.new(problem.mate_in, drawer.explored(problem.start, :white), intended))
+
+  expect found.soundness is :withheld(_) or found.soundness == truth.soundness
+  for at, move in found.first_moves {
+    :settled(class) = truth.first_moves[at].class else panic("no gap is left")
+    expect match move.class {
+      :settled(only) => only == class
+      :withheld(possible, _) => possible.has(class)
+    }
+
+    expect move.refutations.all(label => truth.first_moves[at].refutations.has(label))
+  }
+
+  for dual in found.duals.proven {
+    expect truth.duals.proven.any(
+      real => real.line == dual.line and dual.moves.all(move => real.moves.has(move))
+    )
+  }
+
+  expect not found.duals.gaps.is_empty() or found.duals == truth.duals
+}
+
+fn features(found: Audit) -> List<Text> {
   var names = found.first_moves.map(move => match move.class {
     :settled(class) => "{class}"
     :withheld(possible, _) => "{possible}"
