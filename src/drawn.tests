@@ -1,4 +1,4 @@
-// Draws problems at random, for other modules' tests.
+// Draws problems at random and writes them as text, for other modules' tests.
 import random
 import ./forcing { Side }
 import ./tree { Move, Position, Problem }
@@ -124,3 +124,102 @@ pub fn Drawer.explored(edit self, position: Position, side: Side) -> Position {
 
   Position.complete(moves)
 }
+
+// Some of these look like marks, comments, move numbers or the report's own punctuation.
+const odd_labels: List<Text> = [
+  "Qh5",
+  "qh5",
+  "O-O-O",
+  "e8=Q#",
+  "♘f3",
+  "mate",
+  "stalemate",
+  "all",
+  "some",
+  "intended",
+  "a//b",
+  "/",
+  "1.e4",
+  "2",
+  "Kg8,Kh8",
+  "(intended):",
+  "\"",
+  "\\",
+  "\u{1b}[2J",
+  "\u{202e}5hQ",
+  "a\u{a0}b",
+]
+
+pub fn Drawer.with_odd_labels(edit self, problem: Problem) -> Problem {
+  start = @relabeled(problem.start)
+  Problem.new(problem.mate_in, start, start.moves[problem.intended].label)
+}
+
+fn Drawer.relabeled(edit self, position: Position) -> Position {
+  if position.moves.is_empty() { return position }
+
+  first = @rng.below(odd_labels.size)
+  var moves = List<Move>()
+  for at, move in position.moves {
+    moves.push(Move {
+      label: odd_labels[(first + at) % odd_labels.size],
+      after: @relabeled(move.after),
+    })
+  }
+
+  if position.mark is :partial { Position.partial(moves) } else { Position.complete(moves) }
+}
+
+// The words and braces of a problem's text.
+pub fn tokens_of(problem: Problem) -> List<Text> {
+  intended = problem.start.moves[problem.intended].label
+  header: List<Text> = ["mate", "in", "{problem.mate_in}", "intended", intended]
+  header + position_tokens(problem.start)
+}
+
+fn position_tokens(position: Position) -> List<Text> {
+  var tokens: List<Text> = match position.mark {
+    :mate => return ["mate"]
+    :stalemate => return ["stalemate"]
+    :complete => ["all", "\{"]
+    :partial => ["some", "\{"]
+  }
+
+  for move in position.moves {
+    tokens.push(move.label)
+    tokens.append(position_tokens(move.after))
+  }
+
+  tokens.push("}")
+  tokens
+}
+
+const spaces: List<Text> = [
+  " ",
+  " ",
+  "\n",
+  "\r\n",
+  "\t",
+  "\u{b}",
+  "\u{c}",
+  "\n\n    ",
+  " //\n",
+  " // a note\r",
+  " // Qh5 mate } all \{ ♘\r\n",
+]
+
+// Joins the tokens with any spaces and comments. The text ends with the last token.
+pub fn Drawer.laid_out(edit self, tokens: [Text]) -> Text {
+  var text: Text = if @rng.below(8) == 0 { "\u{feff}" } else { "" }
+  for at, token in tokens {
+    needs_space = at > 0 and not is_brace(token) and not is_brace(tokens[at - 1])
+    if needs_space or @rng.below(2) == 0 { text += spaces[@rng.below(spaces.size)] }
+    text += token
+  }
+
+  text
+}
+
+fn is_brace(token: Str) -> Bool { token == "\{" or token == "}" }
+
+pub fn Drawer.below(edit self, limit: Int) -> Int { @rng.below(limit) }

@@ -9,6 +9,8 @@
 import scan { ParseError, Scanner }
 import ./tree { MateIn, Move, Position, Problem, TreeError, max_line_length }
 
+const spaces = ascii_set(" \t\r\n\u{b}\u{c}")
+const line_ends = ascii_set("\r\n")
 const word_ends = ascii_set(" \t\r\n\u{b}\u{c}\{}")
 
 // `at` is the word's byte offset. `text` is empty at a brace and at the end of the input.
@@ -16,7 +18,7 @@ data Word { text: Str, at: Size }
 
 // Fails with a ParseError, which has the line and the column.
 pub fn parse(text: Str) -> Problem {
-  var input = scan.new(text.trim_prefix("\u{feff}"), scan.Comments { line: "//" })
+  var input = scan.new(text.trim_prefix("\u{feff}"))
   mate_in = parse_stipulation(edit input)
   expect_word(edit input, "intended")
   intended = parse_label(edit input, "expected the intended first move")
@@ -24,6 +26,7 @@ pub fn parse(text: Str) -> Problem {
     fail input.error(TreeError.line_too_long.text())
   }
 
+  skip_layout(edit input)
   input.expect_end()
   Problem.new(mate_in, start, intended.text) catch e { fail input.error_at(intended.at, e.text()) }
 }
@@ -51,9 +54,10 @@ fn parse_position(edit input: Scanner) -> Position {
     else => fail input.error_at(mark.at, "expected mate, stalemate, all or some")
   }
 
+  skip_layout(edit input)
   input.expect_token("\{")
   var moves = List<Move>()
-  while not input.eat_token("}") {
+  while not eat_closing_brace(edit input) {
     label = parse_label(edit input, "expected a move or }")
     moves.push(Move { label: label.text, after: parse_position(edit input) })
   }
@@ -75,7 +79,22 @@ fn expect_word(edit input: Scanner, expected: Str) {
 }
 
 fn next_word(edit input: Scanner) -> Word {
-  _ = input.skip_to_token()
+  skip_layout(edit input)
   at = input.offset()
   Word { text: input.eat_until_one_of(word_ends), at }
+}
+
+fn eat_closing_brace(edit input: Scanner) -> Bool {
+  skip_layout(edit input)
+  input.eat("}")
+}
+
+// Skips spaces and comments. A Scanner's own comments run past a lone CR, and so would swallow
+// moves that an editor sees on the next line.
+fn skip_layout(edit input: Scanner) {
+  input.skip_while(spaces)
+  while input.eat("//") {
+    _ = input.eat_until_one_of(line_ends)
+    input.skip_while(spaces)
+  }
 }

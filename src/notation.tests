@@ -1,3 +1,5 @@
+import ./drawn { Drawer, tokens_of }
+
 const sample = `mate in 2 intended Qh5 all { Qh5 some { Kg8 all { Qf7 mate } } Qa1 stalemate }`
 
 fn refusal(text: Str) -> Text {
@@ -23,6 +25,13 @@ test "layout, comments and a byte-order mark change nothing" {
   text = "\u{feff}// No. 1\r\nmate in 2\r\nintended Qh5\r\nall\{\tQh5 some\{ // a note }\n"
     + "Kg8 all\{Qf7 mate}}Qa1 stalemate}\n// the end"
   expect parse(text) == parse(sample)
+}
+
+test "a vertical tab is a space" { expect parse(sample.replace(" ", "\u{b}")) == parse(sample) }
+
+test "a comment ends at any line break, so it can't hide a cook on the next line" {
+  text = "mate in 1 intended K all \{ K mate // a note{each("\n", "\r\n", "\r")}C mate\n}"
+  expect parse(text).start.moves.size == 2
 }
 
 test "any word is a label" {
@@ -68,4 +77,59 @@ test "a line of play may be as long as the limit, and no longer" {
   expect refusal(one_line(max_line_length)) == "accepted"
   expect refusal(one_line(max_line_length + 1))
     .ends_with("a line of play is longer than 4000 half-moves")
+}
+
+fn drawn_problem(edit drawer: Drawer) -> Problem {
+  problem = if drawer.below(2) == 0 {
+    drawer.small_problem()
+  } else {
+    drawer.long_problem(most_gaps: 100)
+  }
+
+  drawer.with_odd_labels(problem)
+}
+
+test "a drawn problem reads back the same, in any layout" (seed: u64) {
+  var drawer = Drawer.new(seed)
+  problem = drawn_problem(edit drawer)
+  expect parse(drawer.laid_out(tokens_of(problem))) == problem
+}
+
+test "a drawn text that's cut short is refused" (seed: u64) {
+  var drawer = Drawer.new(seed)
+  text = drawer.laid_out(tokens_of(drawn_problem(edit drawer)))
+  expect parse(text.first_bytes(text.size - 1)) fails ParseError { .. }
+  for _ in 0..10 {
+    expect parse(text.first_bytes(drawer.below(text.size))) fails ParseError { .. }
+  }
+}
+
+// The indexes of the braces around one of the text's lists of moves.
+fn drawn_braces(edit drawer: Drawer, tokens: [Text]) -> (Int, Int) {
+  var opened = List<Int>(), pairs = List<(Int, Int)>()
+  for at, token in tokens {
+    if token == "\{" { opened.push(at) }
+    if token == "}" and opened.pop() is some(open) { pairs.push((open, at)) }
+  }
+
+  pairs[drawer.below(pairs.size)]
+}
+
+test "a flaw anywhere in a drawn text is refused, even beyond the stated number of moves" (
+  seed: u64,
+) {
+  var drawer = Drawer.new(seed)
+  tokens = tokens_of(drawn_problem(edit drawer))
+  (open, close) = drawn_braces(edit drawer, tokens)
+  (first, last, complaint) = each(
+    ("twin mate", "twin stalemate", "twin is listed twice in one position"),
+    ("", `void all {}`, "a position with no legal moves has to be marked mate or stalemate"),
+    ("", "unmarked", "expected mate, stalemate, all or some"),
+    ("", `over mate { on mate }`, "expected a move or }"),
+  )
+
+  var flawed = tokens
+  flawed.insert(close, last)
+  flawed.insert(open + 1, first)
+  expect refusal(drawer.laid_out(flawed)).ends_with(complaint)
 }
