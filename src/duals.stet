@@ -63,7 +63,6 @@ fn Search.visit(edit self, position: Analysis, is_certain: Bool) {
   }
 
   for at, move in position.moves {
-    invariant @line == old @line
     invariant has_visited_before(at, @found, old @found, position, @line, is_certain)
 
     @follow(move, is_certain)

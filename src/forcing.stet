@@ -89,13 +89,7 @@ fn Analysis.add_open_gaps(self, edit line: Line, edit gaps: List<Gap>) {
   }
 
   if @mark is :partial { gaps.push(Gap { line, side: @turn.side }) }
-  for at, move in @moves {
-    invariant line == old line
-    invariant gaps.size >= (old gaps).size + if has_open_gap_before(at, self) { 1 } else { 0 }
-    invariant every gap: Gap {
-      gaps.has(gap) == ((old gaps).has(gap) or is_open_before(at, gap, self, line))
-    }
-
+  for move in @moves {
     if move.after.forces_mate is not :unknown { continue }
     line.push(move.label)
     move.after.add_open_gaps(edit line, edit gaps)

@@ -26,14 +26,6 @@ proof fn class_gaps_are_right(
   claim gaps_are_exact(move, position, moves_left)
 
   if move.class is :withheld(possible, gaps) {
-    two_classes_leave_it_undecided(
-      possible[0],
-      possible[1],
-      move.is_intended,
-      after,
-      position,
-      moves_left,
-    )
     prove every at, defense in after.moves {
       if defense.after.forces_mate is :unknown { has_open_gap(defense.after) }
     } by {
@@ -49,7 +41,6 @@ proof fn class_gaps_are_right(
     } by {
       if gap.line.size > 0 and gap.line[0] == move.label {
         rest = gap.line[1..]
-        prove gaps.has(gap) == is_open(rest, gap.side, after)
         if gaps.has(gap) {
           gap_proofs.side_is_right(rest, gap.side, after, position, false, moves_left)
           open_gap_changes_class(rest, gap.side, after, position, move.is_intended, moves_left)
@@ -58,24 +49,6 @@ proof fn class_gaps_are_right(
         }
       }
     }
-  }
-}
-
-proof fn two_classes_leave_it_undecided(
-  first: Class,
-  second: Class,
-  is_intended: Bool,
-  after: Analysis,
-  position: Position,
-  moves_left: Int,
-) {
-  require is_analysis_of(after, position, false, moves_left), first != second
-  require may_be(first, after, is_intended), may_be(second, after, is_intended)
-  claim is_undecided(after)
-
-  prove if every defense in after.moves { defense.after.forces_mate is not :unknown } {
-    after.moves.count(defense => defense.after.forces_mate is :no)
-      == after.moves.count(defense => defense.after.forces_mate is not :yes)
   }
 }
 
@@ -132,14 +105,6 @@ proof fn open_gap_changes_class(
       == refutation_count(best, moves_left)
     prove refutation_count(with_move(best, at, bad), moves_left)
       == refutation_count(best, moves_left) + 1
-    changes_class(
-      line,
-      with_move(best, at, good),
-      with_move(best, at, bad),
-      position,
-      is_intended,
-      moves_left,
-    )
   }
 }
 
@@ -154,8 +119,6 @@ proof fn changes_class(
   require are_alternatives(line, a, b, position)
   require (refutation_count(a, moves_left) == 1) != (refutation_count(b, moves_left) == 1)
   claim could_change_class(line, position, is_intended, moves_left)
-
-  prove true_class(a, is_intended, moves_left) != true_class(b, is_intended, moves_left)
 }
 
 proof fn other_gap_keeps_class(
@@ -177,18 +140,5 @@ proof fn other_gap_keeps_class(
     }
   } by {
     gap_proofs.other_gaps_change_nothing(line, a, b, after, position, false, moves_left)
-    counts_agree(a.moves, b.moves, moves_left)
   }
-}
-
-proof fn counts_agree(a: [Game], b: [Game], moves_left: Int) {
-  require a.size == b.size
-  require every at in 0..a.size {
-    white_wins(a[at], true, moves_left) == white_wins(b[at], true, moves_left)
-  }
-
-  claim a.count(defense => not white_wins(defense, true, moves_left))
-    == b.count(defense => not white_wins(defense, true, moves_left))
-
-  if a.size > 0 { counts_agree(a[1..], b[1..], moves_left) }
 }

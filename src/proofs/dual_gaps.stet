@@ -46,8 +46,6 @@ proof fn dual_gaps_are_right(gaps: [Gap], branch: Branch, intended: Move, moves_
   } by {
     if gap.line.size > 0 and gap.line[0] == intended.label {
       rest = gap.line[1..]
-      prove gaps.has(gap)
-        == (branch.after.forces_mate is not :no and is_reached(rest, gap.side, branch.after))
       if gaps.has(gap) {
         reached_gap_changes_duals(rest, gap.side, branch.after, intended.after, moves_left)
       } else if gap.side == side_after(gap.line, true) {
@@ -90,28 +88,6 @@ proof fn reached_gap_changes_duals(
 
   gap_may_hide_a_dual(line, side, analysis, after, false, moves_left)
   gap_proofs.steering_gives_alternatives(line, hidden_dual(side), [ending(false)], after, false)
-  changes_duals(
-    line,
-    steered(line, hidden_dual(side), after, false),
-    steered(line, [ending(false)], after, false),
-    Route { steps: steps_to_hidden_dual(line, side, after) },
-    after,
-    moves_left,
-  )
-}
-
-proof fn changes_duals(
-  line: [Text],
-  a: Game,
-  b: Game,
-  route: Route,
-  after: Position,
-  moves_left: Int,
-) {
-  require are_alternatives(line, a, b, after)
-  require is_dual_move(route.steps, a, false, moves_left),
-    not is_dual_move(route.steps, b, false, moves_left)
-  claim could_change_duals(line, after, moves_left)
 }
 
 proof fn gap_may_hide_a_dual(
@@ -143,18 +119,7 @@ proof fn gap_may_hide_a_dual(
     extreme_decides(analysis.moves[at].after, move.after, true, next_left, true)
   }
 
-  if line.size == 0 {
-    prove white_wins(ending(true), false, moves_left - 1)
-    prove white_wins(rich.moves[listed], not is_whites_turn, next_left)
-    prove white_wins(rich, is_whites_turn, moves_left)
-    prove poor.moves[listed] == ending(false)
-    if is_whites_turn {
-      prove white_wins(rich.moves[listed + 1], false, next_left)
-    } else {
-      prove rich.moves[listed].moves[1] == ending(true)
-      prove is_dual_move([0], rich.moves[listed], true, moves_left)
-    }
-  } else if analysis.moves.find_where(move => leads_on(line, side, move)) is some(next) {
+  if line.size > 0 and analysis.moves.find_where(move => leads_on(line, side, move)) is some(next) {
     after = position.moves[next].after
     gap_may_hide_a_dual(
       line[1..],
@@ -167,8 +132,6 @@ proof fn gap_may_hide_a_dual(
     prove every at, move in position.moves { at == next or move.label != line[0] }
     prove steps == [next] + steps_to_hidden_dual(line[1..], side, after)
     prove rich.moves[next] == steered(line[1..], hidden_dual(side), after, not is_whites_turn)
-    prove poor.moves[next] == steered(line[1..], [ending(false)], after, not is_whites_turn)
-    prove white_wins(rich.moves[next], not is_whites_turn, next_left)
     prove if not is_whites_turn and position.mark is :partial {
       white_wins(rich.moves[listed], true, next_left)
     }
@@ -203,7 +166,6 @@ proof fn open_gap_is_reached(line: [Text], side: Side, analysis: Analysis) {
   if line.size > 0 {
     next = analysis.moves[gap_proofs.next_on(line, side, analysis)]
     open_gap_is_reached(line[1..], side, next.after)
-    prove leads_on(line, side, next)
   }
 }
 
@@ -235,7 +197,6 @@ proof fn duals_agree(
     if steps.size > 1 and 0 <= steps[0] < a.moves.size {
       at = steps[0]
       if line.size > 0 and at < position.moves.size and position.moves[at].label == line[0] {
-        prove not leads_on(line, side, analysis.moves[at])
         duals_agree(
           line[1..],
           a.moves[at],
@@ -246,8 +207,6 @@ proof fn duals_agree(
           not is_whites_turn,
           next_left,
         )
-      } else {
-        prove a.moves[at] == b.moves[at]
       }
     }
   }

@@ -75,11 +75,6 @@ proof fn proven_means_sure(
   }
 }
 
-proof fn first_step(line: [Text], at: Int, position: Position) {
-  require line.size > 0, 0 <= at < position.moves.size, position.moves[at].label == line[0]
-  claim steps_of(line, position) == [at] + steps_of(line[1..], position.moves[at].after)
-}
-
 proof fn proven_dual_is_final(
   line: [Text],
   label: Text,
@@ -101,19 +96,11 @@ proof fn proven_dual_is_final(
     } by {
       answer_is_final(move.after, position.moves[at].after, false, next_left, game.moves[at])
     }
-
-    if analysis.moves.find_where(move => move.label == label and move.after.forces_mate is :yes)
-        is some(at) {
-      first_step(line + [label], at, position)
-      several_win(analysis.moves, at)
-    }
   } else if analysis.moves.find_where(
     move => move.label == line[0]
       and move.after.forces_mate is :yes
       and is_proven(line[1..], label, move.after)
   ) is some(at) {
-    first_step(line + [label], at, position)
-    prove (line + [label])[1..] == line[1..] + [label]
     proven_dual_is_final(
       line[1..],
       label,
@@ -124,12 +111,6 @@ proof fn proven_dual_is_final(
       game.moves[at],
     )
   }
-}
-
-proof fn several_win(moves: [Branch], at: Int) {
-  require 0 <= at < moves.size, moves[at].after.forces_mate is :yes
-  claim (moves.count(move => move.after.forces_mate == :yes) >= 2)
-    == any other in 0..moves.size { other != at and moves[other].after.forces_mate is :yes }
 }
 
 // With every gap filled against White, a move wins only if it's proven to.
@@ -152,9 +133,7 @@ proof fn worst_game_has_only_proven_duals(
   extreme_decides(analysis, position, is_whites_turn, moves_left, false)
   whole = line + [label]
   if position.moves.find_where(move => move.label == whole[0]) is some(at) {
-    first_step(whole, at, position)
     if line.size > 0 {
-      prove whole[1..] == line[1..] + [label]
       worst_game_has_only_proven_duals(
         line[1..],
         label,
@@ -178,8 +157,6 @@ proof fn worst_game_has_only_proven_duals(
           )
         }
       }
-
-      if analysis.moves[at].after.forces_mate is :yes { several_win(analysis.moves, at) }
     }
   }
 }

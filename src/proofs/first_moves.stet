@@ -71,10 +71,7 @@ proof fn refutations_are_right(
     answer_is_exact(after.moves[at].after, defense.after, true, moves_left)
   }
 
-  if move.class is :settled(:try) {
-    try_has_one_refutation(after, position, moves_left)
-    prove move.refutations.has(move.refutations[0])
-  }
+  if move.class is :settled(:try) { try_has_one_refutation(after, position, moves_left) }
 }
 
 proof fn try_has_one_refutation(after: Analysis, position: Position, moves_left: Int) {
@@ -85,12 +82,9 @@ proof fn try_has_one_refutation(after: Analysis, position: Position, moves_left:
     if defense.after.forces_mate is :no { is_only_refutation(defense.label, position, moves_left) }
   }
 
-  prove after.mark is :complete
-  prove if moves_left <= 0 { after.moves[0].after.forces_mate is :no }
   prove every at, defense in after.moves {
     if defense.after.forces_mate is :no { is_only_refutation(defense.label, position, moves_left) }
   } by {
-    prove every other, rest in after.moves { other == at or rest.after.forces_mate is :yes }
     prove every game: Game {
       if completes(game, position) {
         every other, reply in game.moves { white_wins(reply, true, moves_left) == (other != at) }

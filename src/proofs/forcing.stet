@@ -30,18 +30,3 @@ pub spec fn is_open(line: [Text], side: Side, analysis: Analysis) -> Bool {
 pub spec fn is_open_below(gap: Gap, analysis: Analysis, line: [Text]) -> Bool {
   line.is_prefix_of(gap.line) and is_open(gap.line[line.size..], gap.side, analysis)
 }
-
-spec fn is_open_before(end: Int, gap: Gap, analysis: Analysis, line: [Text]) -> Bool {
-  (analysis.mark is :partial and gap.line == line and gap.side == analysis.turn.side)
-    or any at, move in analysis.moves {
-      at < end
-        and move.after.forces_mate is :unknown
-        and is_open_below(gap, move.after, line + [move.label])
-    }
-}
-
-spec fn has_open_gap_before(end: Int, analysis: Analysis) -> Bool {
-  analysis.mark is :partial or any at, move in analysis.moves {
-    at < end and move.after.forces_mate is :unknown and has_open_gap(move.after)
-  }
-}

@@ -168,8 +168,6 @@ pub proof fn replacing_gives_alternatives(
   require position.moves[at].label == line[0],
     are_alternatives(line[1..], a, b, position.moves[at].after)
   claim are_alternatives(line, with_move(game, at, a), with_move(game, at, b), position)
-
-  prove every other, move in position.moves { other == at or move.label != line[0] }
 }
 
 pub proof fn open_gap_decides(
@@ -220,7 +218,6 @@ pub proof fn open_gap_decides(
     )
     prove game.moves[next]
       == tipped(line[1..], position.moves[next].after, not is_whites_turn, is_best)
-    prove every at, move in position.moves { at == next or move.label != line[0] }
   }
 }
 
@@ -248,7 +245,6 @@ pub proof fn other_gaps_change_nothing(
   claim white_wins(a, is_whites_turn, moves_left) == white_wins(b, is_whites_turn, moves_left)
 
   next_left = if is_whites_turn { moves_left - 1 } else { moves_left }
-  prove a.moves.size == b.moves.size
   prove every at in 0..a.moves.size {
     white_wins(a.moves[at], not is_whites_turn, next_left)
       == white_wins(b.moves[at], not is_whites_turn, next_left)
@@ -269,8 +265,6 @@ pub proof fn other_gaps_change_nothing(
         answer_is_final(after, position.moves[at].after, not is_whites_turn, next_left, a.moves[at])
         answer_is_final(after, position.moves[at].after, not is_whites_turn, next_left, b.moves[at])
       }
-    } else {
-      prove a.moves[at] == b.moves[at]
     }
   }
 }

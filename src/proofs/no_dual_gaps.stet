@@ -82,7 +82,6 @@ proof fn dual_is_proven(
   claim steps_of(choice.line + [choice.label], position) == steps
 
   next_left = if is_whites_turn { moves_left - 1 } else { moves_left }
-  answer_is_final(analysis, position, is_whites_turn, moves_left, game)
   unknown_reaches_a_gap(analysis, position, is_whites_turn, moves_left)
   prove every at, move in analysis.moves {
     white_wins(game.moves[at], not is_whites_turn, next_left) == (move.after.forces_mate is :yes)
@@ -94,16 +93,11 @@ proof fn dual_is_proven(
       next_left,
       game.moves[at],
     )
-    unknown_reaches_a_gap(move.after, position.moves[at].after, not is_whites_turn, next_left)
   }
 
   next = steps[0]
   after = position.moves[next].after
-  prove analysis.moves[next].after.forces_mate is :yes
-  first_step(choice.line + [choice.label], next, position)
-  if steps.size == 1 {
-    several_win(analysis.moves, next)
-  } else {
+  if steps.size > 1 {
     dual_is_proven(
       steps[1..],
       game.moves[next],
@@ -112,8 +106,5 @@ proof fn dual_is_proven(
       not is_whites_turn,
       next_left,
     )
-    rest = choice_at(steps[1..], after)
-    prove choice.line[1..] == rest.line
-    prove (choice.line + [choice.label])[1..] == rest.line + [rest.label]
   }
 }

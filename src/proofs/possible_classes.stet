@@ -61,24 +61,6 @@ proof fn defenses_are_counted(after: Analysis, position: Position, moves_left: I
   } by {
     extreme_decides(after.moves[at].after, defense.after, true, moves_left, is_best)
   }
-
-  counts_match(after.moves, games, moves_left, is_best)
-}
-
-proof fn counts_match(listed: [Branch], games: [Game], moves_left: Int, is_best: Bool) {
-  require games.size == listed.size
-  require every at, defense in listed {
-    white_wins(games[at], true, moves_left) == outcome(defense.after, is_best)
-  }
-
-  claim games.count(defense => not white_wins(defense, true, moves_left))
-    == if is_best {
-      listed.count(defense => defense.after.forces_mate is :no)
-    } else {
-      listed.count(defense => defense.after.forces_mate is not :yes)
-    }
-
-  if listed.size > 0 { counts_match(listed[1..], games[1..], moves_left, is_best) }
 }
 
 proof fn try_is_possible(after: Analysis, position: Position, is_intended: Bool, moves_left: Int) {
@@ -88,6 +70,7 @@ proof fn try_is_possible(after: Analysis, position: Position, is_intended: Bool,
   defenses_are_counted(after, position, moves_left, true)
   best = defenses(position, true)
   if after.moves.any(defense => defense.after.forces_mate is :no) {
+    // The proven refutation stays the only one.
     is_try(choice_of(best), position, is_intended, moves_left)
   } else if after.mark is :partial {
     is_try(choice_of(best + [stalemating()]), position, is_intended, moves_left)
@@ -105,8 +88,6 @@ proof fn try_is_possible(after: Analysis, position: Position, is_intended: Bool,
 proof fn is_try(game: Game, position: Position, is_intended: Bool, moves_left: Int) {
   require completes(game, position), refutation_count(game, moves_left) == 1
   claim could_be(:try, position, is_intended, moves_left)
-
-  prove true_class(game, is_intended, moves_left) == :try
 }
 
 proof fn failure_is_possible(
@@ -123,6 +104,4 @@ proof fn failure_is_possible(
   game =
     choice_of(if after.mark is :partial { worst + [stalemating(), stalemating()] } else { worst })
   prove completes(game, position)
-  prove after.mark is :stalemate or refutation_count(game, moves_left) >= 2
-  prove true_class(game, is_intended, moves_left) == :failure
 }

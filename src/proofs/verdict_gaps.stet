@@ -27,7 +27,6 @@ proof fn verdict_gaps_are_right(
     gaps.has(gap)
       == (gap.side == side_after(gap.line, true) and could_change_verdict(gap.line, problem))
   } by {
-    prove gaps.has(gap) == forcing.is_open(gap.line, gap.side, start)
     if gaps.has(gap) {
       gap_proofs.side_is_right(gap.line, gap.side, start, problem.start, true, problem.mate_in)
       open_gap_changes_verdict(gap, verdict, start, problem)
@@ -88,11 +87,6 @@ proof fn one_move_decides(sound: Game, at: Int, move: Game, problem: Problem) {
   spec game = with_move(sound, at, move)
   claim is_sound(game, problem)
     == (white_wins(move, false, problem.mate_in - 1) == (at == problem.intended))
-
-  prove is_key(game, at, problem.mate_in) == white_wins(move, false, problem.mate_in - 1)
-  prove every other in 0..game.moves.size {
-    other == at or is_key(game, other, problem.mate_in) == is_key(sound, other, problem.mate_in)
-  }
 }
 
 proof fn changes_verdict(line: [Text], a: Game, b: Game, problem: Problem) {
@@ -113,8 +107,5 @@ proof fn other_gap_keeps_verdict(line: [Text], start: Analysis, problem: Problem
     }
   } by {
     gap_proofs.other_gaps_change_nothing(line, a, b, start, problem.start, true, problem.mate_in)
-    prove every at in 0..a.moves.size {
-      is_key(a, at, problem.mate_in) == is_key(b, at, problem.mate_in)
-    }
   }
 }
