@@ -10,6 +10,8 @@
   in time makes a dual, and so does a choice that follows a dual.
 - **Are there duals if the intended move fails?** We say no, since there's no intended solution.
   So while that move is undecided, every dual is withheld.
+- **May a very long line be refused?** The spec gives no limit. We refuse one of over 4,000
+  half-moves, in text and in the library, even if most of it is beyond the stated number of moves.
 
 ## Rules that must always hold
 1. A problem is called sound only if my intended key forces mate in time against every defense,
@@ -26,5 +28,6 @@
 - A first move that stalemates isn't a try, since no defense defeats it.
 - In a mate in 1, every reply defeats a move that doesn't mate. With only one reply, it's a try.
 - An intended move that fails is classed like any other failing move, so it may be a try.
-- Moves beyond the stated number have to be well formed, and are otherwise ignored.
+- Moves beyond the stated number have to be well formed and within the limit on a line's length, and
+  are otherwise ignored.
 - Labels are compared byte for byte, and mean nothing: `Qh7#` is a mate only if it's marked as one.

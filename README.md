@@ -72,9 +72,9 @@ followed by the position that it leads to, and a position is one of:
 | `all { moves }` | These are all the legal moves. There has to be at least one. |
 | `some { moves }` | It's neither mate nor stalemate, and there may be other moves. `some {}` is wholly unexplored. |
 
-The file is UTF-8, and its layout is free. A label is any word without braces, and can't appear twice
-in one position. The intended move has to be listed. A word that begins with `//` starts a comment,
-which ends at the next LF or CR.
+The file is UTF-8, and its layout is free. A label is any word without braces, and can't appear
+twice in one position. The intended move has to be listed. A word that begins with `//` starts a
+comment, which ends at the next LF or CR.
 
 A line of play may have up to 4,000 half-moves, so that it fits on the stack. That holds for a tree
 that's built through the library too, where `Position.complete` and `Position.partial` fail with
@@ -111,19 +111,35 @@ An `Audit` also has `first_moves`, each with its class and refutations, and `dua
 ## What's proved, and what's tested
 
 These are proved of what `audit.audit` returns, for every tree and every way of filling its gaps.
-src/games.stet defines the terms.
+A branch *could change* an answer if two fillings that differ only there give different answers.
+The claims are at the top of `audit` in src/audit.stet, and src/games.stet defines the game.
 
-- A verdict of sound or unsound is right, however the gaps are filled.
-- A verdict is withheld only if one filling makes the problem sound and another makes it unsound.
-- Every listed first move is reported. A class that's settled is right, however the gaps are filled,
-  and if it's withheld, the right one is among those given as possible.
+- A verdict of sound or unsound is right, however the gaps are filled. It's withheld only if one
+  filling makes the problem sound and another makes it unsound.
+- Every listed first move is reported. The classes that are given as possible for it are exactly
+  those that some filling gives it, and its class is withheld only if there are several.
+- A withheld verdict or class names every branch that could change it and no other, and so names at
+  least one. Each comes with the side whose moves are missing.
+- A move's refutations are exactly the listed defenses that defeat it in every filling. A settled
+  try has one, and no other defense defeats it, listed or not.
+- A move is given in a dual exactly if it's part of that dual in every filling. The duals name every
+  branch that could change them and no other. If they name none, no filling has another dual.
+- `is_intended`, `forces_mate` and `may_have_other_first_moves` are right.
 
-These are only tested, on examples and against a brute-force model on 2,000 small random trees:
+It's also proved that the constructors in src/tree.stet refuse a repeated move, an empty `all` list,
+a line that's too long and an intended move that isn't listed, and keep any other tree as it's
+given.
 
-- A class is withheld only if it could really differ.
-- The branches that are named are exactly those that could change the answer.
-- The duals, each move's refutations, and the rest of an `Audit`.
+The proofs begin at a `Problem` and end at an `Audit`, and are about calls that return. The tree's
+marks are taken on trust. These are only tested:
 
-Reading the format, wording the report and the exit codes are only tested on examples. Repeated
-moves and empty `all` lists are checked for as each position is built. The tree's marks are taken on
-trust.
+- The order of the branches, classes, refutations and duals in an `Audit`, and that none is given
+  twice. The whole `Audit` is compared with a brute-force model's, on 2,000 small trees and on
+  hundreds that reach a mate in 16 and 12 moves in a position. Those have at most four
+  gaps.
+- Reading the format. Drawn trees are written with odd labels, spaces and comments, and have to read
+  back the same. They have to be refused if they're cut short or have a flaw put in.
+- Wording the report, and the exit codes. Drawn trees go from their text through the command, and
+  all that it prints is compared with what the model says. With too many gaps for the model, it's
+  compared with what the `Audit` says.
+- That a line of 4,000 half-moves fits on the stack, and that millions of moves take seconds.
