@@ -135,8 +135,7 @@ marks are taken on trust. These are only tested:
 
 - The order of the branches, classes, refutations and duals in an `Audit`, and that none is given
   twice. The whole `Audit` is compared with a brute-force model's, on 2,000 small trees and on
-  hundreds that reach a mate in 16 and 12 moves in a position. Those have at most four
-  gaps.
+  hundreds that reach a mate in 16 and 12 moves in a position. Those have at most four gaps.
 - Reading the format. Drawn trees are written with odd labels, spaces and comments, and have to read
   back the same. They have to be refused if they're cut short or have a flaw put in.
 - Wording the report, and the exit codes. Drawn trees go from their text through the command, and

@@ -27,6 +27,7 @@ pub type Position {
   claim if @mark is :complete { not @moves.is_empty() }
   claim labels_differ(@moves)
   claim every move in @moves { move.after.longest_line < @longest_line }
+  claim @longest_line == 0 or any move in @moves { move.after.longest_line + 1 == @longest_line }
 
 // How many moves White has to mate in.
 pub type MateIn = Int where it >= 1
