@@ -83,13 +83,12 @@ second, but naming two million gaps takes several seconds and 2 GB.
 
 ## The library
 
-Only src/main.stet does any input or output. Read a `Problem` with `notation.parse`, or build one
-with src/tree.stet, and pass it to `audit.audit`. `report.render` words the result. From a file in
-src/:
+Add it to your project with `stet add PATH chess/auditor`. It does no input or output, and needs no
+grants. Read a `Problem` with `parse`, or build one, and pass it to `audit`. `render` words the
+result. auditor.stet lists all that's public.
 
 ```stet
-import ./audit
-import ./tree { Move, Position, Problem }
+import chess/auditor { Move, Position, Problem }
 
 fn main() {
   start = Position.partial([
@@ -97,7 +96,7 @@ fn main() {
     Move { label: "Ra8", after: Position.mate() },
   ])
 
-  match audit.audit(Problem.new(2, start, "Qh5")).soundness {
+  match auditor.audit(Problem.new(2, start, "Qh5")).soundness {
     :sound => Console.print("sound")
     :unsound => Console.print("unsound") // Ra8 cooks it, whatever becomes of Qh5.
     :withheld(gaps) => for gap in gaps { Console.print("explore {gap.line}") }

@@ -1,12 +1,11 @@
 // audit [FILE]
 //
-// Prints the audit of the problem in the named file, or in standard input if there's none.
+// Prints the audit of the problem in the named file, or in standard input if there's none. It
+// uses only the library's public module, so other programs can do all that it does.
+import auditor { Soundness }
 import cli
 import io
 import system
-import ./audit { Soundness }
-import ./notation
-import ./report
 
 // Audits a chess problem's move tree. Exits with 0 if it's sound, 1 if it's unsound, 3 if the
 // verdict is withheld, and 2 if there's an error.
@@ -33,12 +32,12 @@ fn main() -> u8 {
   options = cli.read<Options>("audit") catch e { return cli.report(e) }
   input = read_input(options.file) catch e { return report_error("{e}") }
   text = input.utf8() else return report_error("the input isn't UTF-8 text")
-  problem = notation.parse(text) catch e {
+  problem = auditor.parse(text) catch e {
     return report_error("line {e.line}, column {e.column}: {e.message}")
   }
 
-  found = audit.audit(problem)
-  io.write_stdout(report.render(found)) catch e {
+  found = auditor.audit(problem)
+  io.write_stdout(auditor.render(found)) catch e {
     return report_error("the report is incomplete: {e}")
   }
 

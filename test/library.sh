@@ -20,3 +20,7 @@ fn main() {
 END
 stet run > printed
 grep -x '  cooked by C' printed
+
+# The README's example has to work as it's written.
+sed -n '/^```stet$/,/^```$/p' "$library/README.md" | grep -v '^```' > src/main.stet
+test "$(stet run)" = unsound
