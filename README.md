@@ -6,8 +6,8 @@ withheld, and that branch is named. Moves are just labels, so they know no chess
 
 ## The command
 
-    stet build
-    tmp/main examples/two-mover.txt
+    stet build src/command/main.stet -o tmp/audit
+    tmp/audit examples/two-mover.txt
 
 With no file, or with `-`, it reads standard input. That example is:
 
@@ -109,7 +109,7 @@ An `Audit` also has `first_moves`, each with its class and refutations, and `dua
 
 ## What's proved, and what's tested
 
-These are proved of what `audit.audit` returns, for every tree and every way of filling its gaps.
+These are proved of what `audit` returns, for every tree and every way of filling its gaps.
 A branch *could change* an answer if two fillings that differ only there give different answers.
 The claims are at the top of `audit` in src/audit.stet, and src/games.stet defines the game.
 

@@ -15,7 +15,7 @@ pub data Move { label: Text, after: Position }
 // many fit on the stack. It allows a mate in 2,000.
 pub const max_line_length = 4000
 
-type LineLength = u16 where it <= max_line_length
+pub type LineLength = u16 where it <= max_line_length
 
 pub type Position {
   pub readonly mark: Mark,
@@ -58,7 +58,7 @@ pub fn Position.mate() -> Position { Position { mark: :mate, moves: [] } }
 pub fn Position.stalemate() -> Position { Position { mark: :stalemate, moves: [] } }
 
 // A position whose legal moves are exactly these.
-pub fn Position.complete(take moves: List<Move>) -> Position {
+pub fn Position.complete(take moves: List<Move>) -> Position fails TreeError {
   claim succeeds == (not (old moves).is_empty() and can_be_listed(old moves))
   claim if succeeds { result.mark is :complete and result.moves == old moves }
 
@@ -69,7 +69,7 @@ pub fn Position.complete(take moves: List<Move>) -> Position {
 }
 
 // A position that has these moves, and perhaps others.
-pub fn Position.partial(take moves: List<Move>) -> Position {
+pub fn Position.partial(take moves: List<Move>) -> Position fails TreeError {
   claim succeeds == can_be_listed(old moves)
   claim if succeeds { result.mark is :partial and result.moves == old moves }
 
@@ -99,7 +99,8 @@ fn longest_line_through(moves: [Move]) -> LineLength {
   LineLength.of(longest) else fail TreeError.line_too_long
 }
 
-pub fn Problem.new(mate_in: MateIn, take start: Position, intended_label: Str) -> Problem {
+pub fn Problem.new(mate_in: MateIn, take start: Position, intended_label: Str) -> Problem
+    fails TreeError {
   claim succeeds == (old start).moves.any(move => move.label == intended_label)
   claim if succeeds {
     result.mate_in == mate_in

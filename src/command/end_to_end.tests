@@ -1,13 +1,13 @@
 // Takes drawn trees from their text, through the real main, to the printed report and exit code.
 // The expected report is worded here, with none of report.stet's code.
 import server/scenarios { CommandResult, run_command }
-import ./audit { Audit }
-import ./drawn { Drawer, tokens_of }
-import ./first_moves { FirstMove }
-import ./forcing { Gap }
+import ../audit { Audit }
+import ../drawn { Drawer, tokens_of }
+import ../first_moves { FirstMove }
+import ../forcing { Gap }
 import ./main
-import ./model { model_audit }
-import ./tree { Position, Problem }
+import ../model { model_audit }
+import ../tree { Position, Problem }
 
 // These are the unsafe characters in the drawn labels.
 fn safe(text: Str) -> Text {

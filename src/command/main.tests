@@ -46,8 +46,8 @@ test "a report that's lost doesn't exit with a verdict" with scenarios {
   })
 }
 
-const example: [u8] = embed "../examples/two-mover.txt"
-const readme: [u8] = embed "../README.md"
+const example: [u8] = embed "../../examples/two-mover.txt"
+const readme: [u8] = embed "../../README.md"
 
 test "the README shows the example and its real report" with scenarios {
   with_tool(() => {
