@@ -30,8 +30,17 @@ test "layout, comments and a byte-order mark change nothing" {
 test "a vertical tab is a space" { expect parse(sample.replace(" ", "\u{b}")) == parse(sample) }
 
 test "a comment ends at any line break, so it can't hide a cook on the next line" {
-  text = "mate in 1 intended K all \{ K mate // a note{each("\n", "\r\n", "\r")}C mate\n}"
+  line_break = each("\n", "\r\n", "\r", "\u{b}", "\u{c}", "\u{85}", "\u{2028}", "\u{2029}")
+  text = "mate in 1 intended K all \{ K mate // a note{line_break}C mate\n}"
   expect parse(text).start.moves.size == 2
+}
+
+test "a no-break space can't hide a cook in a label, or make one out of a comment" {
+  glued = "mate in 1 intended K all \{ K mate C\u{a0}mate\u{a0}S stalemate }"
+  expect parse(glued).start.moves.map(move => move.label) == ["K", "C", "S"]
+
+  indented = "mate in 1 intended K all \{ K mate\n\u{a0}\u{a0}//C mate\n}"
+  expect parse(indented).start.moves.size == 1
 }
 
 test "any word is a label" {
