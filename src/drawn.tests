@@ -147,7 +147,7 @@ const odd_labels: List<Text> = [
   "\\",
   "\u{1b}[2J",
   "\u{202e}5hQ",
-  "a\u{a0}b",
+  "a\u{200b}b",
 ]
 
 pub fn Drawer.with_odd_labels(edit self, problem: Problem) -> Problem {
@@ -202,9 +202,12 @@ const spaces: List<Text> = [
   "\t",
   "\u{b}",
   "\u{c}",
+  "\u{a0}",
+  "\u{2028}\u{3000}",
   "\n\n    ",
   " //\n",
   " // a note\r",
+  "\u{a0}// a\u{a0}note\u{2029}",
   " // Qh5 mate } all \{ ♘\r\n",
 ]
 

@@ -1,3 +1,4 @@
+import unicode
 import ./drawn { Drawer, tokens_of }
 
 const sample = `mate in 2 intended Qh5 all { Qh5 some { Kg8 all { Qf7 mate } } Qa1 stalemate }`
@@ -41,6 +42,25 @@ test "a no-break space can't hide a cook in a label, or make one out of a commen
 
   indented = "mate in 1 intended K all \{ K mate\n\u{a0}\u{a0}//C mate\n}"
   expect parse(indented).start.moves.size == 1
+}
+
+// The characters come from Unicode's tables here, and not from a list that the parser could share.
+test "every Unicode space separates words, and a comment ends at just those that break a line" {
+  spaces = List.filled_by(0x10000, code => Char.of(u32(code)) else 'a').filter(c => c.is_space())
+  expect spaces.size == 25
+  for space in spaces {
+    expect parse("{space}{sample.replace(" ", "{space}")}{space}") == parse(sample)
+
+    is_line_break = space != '\t' and unicode.category(space).label != "Zs"
+    text = "mate in 1 intended K all \{ K mate{space}// a note{space}C mate\n}"
+    expect parse(text).start.moves.size == if is_line_break { 2 } else { 1 }
+  }
+}
+
+test "any other character is part of a label or a comment" (c: Char) {
+  if c.is_space() or c is '{' | '}' { return }
+  problem = parse("mate in 1 intended {c}a{c} all \{ {c}a{c} mate // {c} C mate\n}")
+  expect problem.start.moves.map(move => move.label) == ["{c}a{c}"]
 }
 
 test "any word is a label" {
