@@ -72,9 +72,10 @@ followed by the position that it leads to, and a position is one of:
 | `all { moves }` | These are all the legal moves. There has to be at least one. |
 | `some { moves }` | It's neither mate nor stalemate, and there may be other moves. `some {}` is wholly unexplored. |
 
-The file is UTF-8, and its layout is free. A label is any word without braces, and can't appear
-twice in one position. The intended move has to be listed. A word that begins with `//` starts a
-comment, which ends at the next LF or CR.
+The file is UTF-8, and its layout is free: any Unicode space separates words, even a no-break one. A
+label is any word without braces, and can't appear twice in one position. The intended move has to
+be listed. A word that begins with `//` starts a comment, which ends at the next line break. That's
+LF, CR, a vertical tab, a form feed, U+0085, U+2028 or U+2029.
 
 A line of play may have up to 4,000 half-moves, so that it fits on the stack. That holds for a tree
 that's built through the library too, where `Position.complete` and `Position.partial` fail with

@@ -9,10 +9,6 @@
 import scan { ParseError, Scanner }
 import ./tree { MateIn, Move, Position, Problem, TreeError, max_line_length }
 
-const spaces = ascii_set(" \t\r\n\u{b}\u{c}")
-const line_ends = ascii_set("\r\n")
-const word_ends = ascii_set(" \t\r\n\u{b}\u{c}\{}")
-
 // `at` is the word's byte offset. `text` is empty at a brace and at the end of the input.
 data Word { text: Str, at: Size }
 
@@ -81,7 +77,7 @@ fn expect_word(edit input: Scanner, expected: Str) {
 fn next_word(edit input: Scanner) -> Word {
   skip_layout(edit input)
   at = input.offset()
-  Word { text: input.eat_until_one_of(word_ends), at }
+  Word { text: input.eat_chars_while(c => not c.is_space() and c is not '{' | '}'), at }
 }
 
 fn eat_closing_brace(edit input: Scanner) -> Bool {
@@ -89,12 +85,15 @@ fn eat_closing_brace(edit input: Scanner) -> Bool {
   input.eat("}")
 }
 
-// Skips spaces and comments. A Scanner's own comments run past a lone CR, and so would swallow
-// moves that an editor sees on the next line.
+// Skips spaces and comments. A Scanner's own comments only end at LF, and so would swallow moves
+// that an editor sees on the next line.
 fn skip_layout(edit input: Scanner) {
-  input.skip_while(spaces)
+  _ = input.eat_chars_while(c => c.is_space())
   while input.eat("//") {
-    _ = input.eat_until_one_of(line_ends)
-    input.skip_while(spaces)
+    _ = input.eat_chars_while(c => not is_line_break(c))
+    _ = input.eat_chars_while(c => c.is_space())
   }
 }
+
+// LF, vertical tab, form feed, CR, next line, and the line and paragraph separators.
+fn is_line_break(c: Char) -> Bool { c is '\n'..='\r' | '\u{85}' | '\u{2028}' | '\u{2029}' }
