@@ -79,6 +79,15 @@ test "a mistake is refused with its place" {
     == "1:9 expected a number of moves from 1 to 9223372036854775807"
 }
 
+test "a mistake's line is right however the lines end" {
+  text = "mate in 1\nintended a\nall \{\n  a oops\n}".replace("\n", each("\n", "\r\n", "\r"))
+  expect refusal(text) == "4:5 expected mate, stalemate, all or some"
+}
+
+test "a mistake's offset counts a byte-order mark, and its column doesn't" {
+  expect parse("\u{feff}mate on") fails ParseError { offset: 8, line: 1, column: 6, .. }
+}
+
 test "a tree that contradicts itself is refused with its place" {
   expect refusal(`mate in 1 intended a all { a all {} }`)
     == "1:30 a position with no legal moves has to be marked mate or stalemate"
