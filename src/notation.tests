@@ -171,3 +171,31 @@ test "a flaw anywhere in a drawn text is refused, even beyond the stated number 
   flawed.insert(open + 1, first)
   expect refusal(drawer.laid_out(flawed)).ends_with(complaint)
 }
+
+// The line and the column at the end of the text, as an editor would number them.
+fn end_of(text: Str) -> (Int, Int) {
+  var line = 1, column = 1, previous: Char = ' '
+  for c in text.trim_prefix("\u{feff}").chars {
+    if c == '\r' or (c == '\n' and previous != '\r') { line += 1 }
+    column = if c is '\r' | '\n' { 1 } else { column + 1 }
+    previous = c
+  }
+
+  (line, column)
+}
+
+test "an error points at the mistake, wherever it is and in any layout" (seed: u64) {
+  var drawer = Drawer.new(seed)
+  var tokens = tokens_of(drawn_problem(edit drawer))
+  (open, _) = drawn_braces(edit drawer, tokens)
+  tokens[open - 1] = "oops"
+  text = drawer.laid_out(tokens)
+  (before, _) = text.cut_text("oops")
+
+  _ = parse(text) catch e {
+    expect e.offset == before.size and (e.line, e.column) == end_of(before)
+    return
+  }
+
+  panic("the mistake was accepted")
+}
