@@ -31,3 +31,4 @@
 - Moves beyond the stated number have to be well formed and within the limit on a line's length, and
   are otherwise ignored.
 - Labels are compared byte for byte, and mean nothing: `Qh7#` is a mate only if it's marked as one.
+- An error's line number counts LF, CR LF and a lone CR, as editors do, and no other line break.

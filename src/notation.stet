@@ -9,12 +9,27 @@
 import scan { ParseError, Scanner }
 import ./tree { MateIn, Move, Position, Problem, TreeError, max_line_length }
 
+const byte_order_mark = "\u{feff}"
+
 // `at` is the word's byte offset. `text` is empty at a brace and at the end of the input.
 data Word { text: Str, at: Size }
 
 // Fails with a ParseError, which has the line and the column.
 pub fn parse(text: Str) -> Problem {
-  var input = scan.new(text.trim_prefix("\u{feff}"))
+  var input = scan.new(text)
+  _ = input.eat(byte_order_mark)
+  parse_problem(edit input) catch e { fail renumbered(e, text) }
+}
+
+// A Scanner doesn't count a lone CR as a line's end, and gives a byte-order mark a column.
+fn renumbered(error: ParseError, text: Str) -> ParseError {
+  before =
+    text[..error.offset].trim_prefix(byte_order_mark).replace("\r\n", "\n").replace("\r", "\n")
+  place = scan.position(before, before.size)
+  ParseError { ..error, line: place.line, column: place.column }
+}
+
+fn parse_problem(edit input: Scanner) -> Problem {
   mate_in = parse_stipulation(edit input)
   expect_word(edit input, "intended")
   intended = parse_label(edit input, "expected the intended first move")
