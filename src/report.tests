@@ -70,6 +70,22 @@ test "a label can't send commands to the terminal" {
   expect report_on("all \{ K mate \u{1b}[2J mate }")[1] == "  cooked by \u{fffd}[2J"
 }
 
+test "a report says which of two similar branches is unexplored" {
+  first = report_on("all \{ K all \{ a\u{1} some \{} a\u{2} all \{ B mate } } }")
+  second = report_on("all \{ K all \{ a\u{2} some \{} a\u{1} all \{ B mate } } }")
+  expect first != second
+}
+
+test "one refutation doesn't look like two" {
+  after = Position.complete([Move { label: "Kg8, Kh8", after: Position.stalemate() }])
+  problem = Problem.new(2, Position.complete([Move { label: "K", after }]), "K")
+  expect not render(audit.audit(problem)).contains("refuted by Kg8, Kh8\n")
+}
+
+test "a cook doesn't look like the intended key" {
+  expect not report_on("all \{ K mate K\u{200b} mate }")[1].contains("\u{200b}")
+}
+
 test "the longest line that the library can build is audited and worded" {
   var position = Position.partial([])
   for _ in 0..4000 {
