@@ -1,5 +1,7 @@
+import scan { Scanner }
+import unicode
 import ./notation
-import ./tree { Move, Position, Problem }
+import ./tree { Move, Position, Problem, TreeError }
 
 fn report_on(start: Str) -> List<Text> {
   text = render(audit.audit(notation.parse("mate in 2 intended K {start}")))
@@ -95,4 +97,97 @@ test "the longest line that the library can build is audited and worded" {
   text = render(audit.audit(Problem.new(2001, position, "a")))
   expect text.starts_with("Verdict: withheld\n  unexplored: White's moves after 1.a a 2.a a ")
   expect text.ends_with(" 1999.a a 2000.a a\n")
+}
+
+// Reads a label as a person would. It's in quotes, or else it's one word up to any comma.
+fn read_label(edit input: Scanner, is_before_colon: Bool) -> Text {
+  if not input.eat("\"") {
+    word = input.rest[..input.rest.find_in(ascii_set(" ,\n")) else input.rest.size]
+    bare = if is_before_colon { word.trim_suffix(":") } else { word }
+    expect not bare.is_empty() and input.eat(bare)
+    return bare
+  }
+
+  var label = ""
+  while not input.eat("\"") {
+    if input.eat("\\u\{") {
+      code = input.eat_until('}').parse_digits(16) else panic("an escape has hex digits")
+      label.push_char(Char.of(u32(code)) else panic("an escape names a character"))
+      expect input.eat("}")
+    } else {
+      _ = input.eat("\\")
+      label.push_char(input.next() else panic("a quote is closed"))
+    }
+  }
+
+  label
+}
+
+// `pattern` has an @ wherever `printed` should name the label.
+fn expect_readable(printed: Str, pattern: Str, label: Str) {
+  expect printed.chars.all(
+    c => c == '\n' or (unicode.is_printable(c) and not unicode.is_default_ignorable(c))
+  )
+
+  var input = scan.new(printed)
+  for at, between in pattern.split('@').list() {
+    if at > 0 {
+      expect read_label(edit input, between.starts_with(":")) == label
+    }
+
+    expect input.eat(between)
+  }
+
+  expect input.is_at_end()
+}
+
+const other_label = "Other"
+
+// These trees put the label in every place where a report can have one.
+fn reports_naming(label: Str) -> Text {
+  mate = Move { label: other_label, after: Position.mate() }
+  dual = Position.partial([Move { label, after: Position.mate() }, mate])
+  wins = Position.complete([Move { label, after: dual }])
+  loses = Position.partial([Move { label, after: Position.mate() }])
+  undecided = Position.complete([Move { label, after: Position.partial([]) }])
+
+  var text = ""
+  for after in [wins, loses, undecided] {
+    for intended in [label, mate.label] {
+      start = Position.complete([Move { label, after }, mate])
+      text += render(audit.audit(Problem.new(2, start, intended)))
+    }
+  }
+
+  text
+}
+
+const hard_pieces: List<Text> = [
+  " ",
+  ",",
+  ":",
+  "\"",
+  "\\",
+  "\\u\{1}",
+  "\u{1}",
+  "\n",
+  "\u{200b}",
+  "a",
+]
+
+test "any label can be seen and read back, wherever a report or an error names it" (
+  text: Text,
+  pieces: List<u8>,
+) {
+  hard = pieces.first_items(3).map(piece => hard_pieces[Int(piece) % hard_pieces.size]).join("")
+  label = each(text, hard)
+  if label == other_label { return }  // No position can list it twice.
+
+  expect_readable(reports_naming(label), reports_naming("@"), label)
+  expect_readable(TreeError.repeated_move(label).text(), TreeError.repeated_move("@").text(), label)
+  expect_readable(
+    TreeError.intended_not_listed(label).text(),
+    TreeError.intended_not_listed("@").text(),
+    label,
+  )
 }
