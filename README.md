@@ -48,6 +48,9 @@ Duals, and perhaps more:
   unexplored: White's moves after 1.Qh5 g6
 ```
 
+A label is printed in quotes if it's empty or has a space, a comma, a quote or an invisible character
+in it, as in `"Kg8,Kh8"` and `"K\u{200b}"`.
+
 The exit code is 0 for sound, 1 for unsound, 3 for a withheld verdict, and 2 for an error.
 
 | Class | A first move that |

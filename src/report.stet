@@ -1,9 +1,9 @@
 // Words an audit for an editor.
-import printf
 import ./audit { Audit }
 import ./duals { Duals }
 import ./first_moves { Class, FirstMove }
 import ./forcing { Gap, Line }
+import ./labels { shown }
 
 pub fn render(found: Audit) -> Text {
   verdict_text(found) + "\n" + first_moves_text(found) + "\n" + duals_text(found.duals)
@@ -86,6 +86,3 @@ fn line_text(line: Line) -> Text {
 }
 
 fn label_list(labels: [Text]) -> Text { labels.map(label => shown(label)).join(", ") }
-
-// A label comes from whoever sent the problem, and mustn't be able to redraw the editor's terminal.
-fn shown(label: Str) -> Text { printf.replace_control_chars(label) }

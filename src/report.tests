@@ -69,7 +69,7 @@ test "a list of duals that may grow says so" {
 expect line_text(["A", "b", "C", "d", "E"]) == "1.A b 2.C d 3.E"
 
 test "a label can't send commands to the terminal" {
-  expect report_on("all \{ K mate \u{1b}[2J mate }")[1] == "  cooked by \u{fffd}[2J"
+  expect report_on("all \{ K mate \u{1b}[2J mate }")[1] == `  cooked by "\u{1b}[2J"`
 }
 
 test "a report says which of two similar branches is unexplored" {

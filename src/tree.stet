@@ -1,5 +1,6 @@
 // A chess problem and its move tree. The constructors refuse a tree that contradicts itself or is
 // too deep for the stack, so the audit never meets one.
+import ./labels { shown }
 
 // What the tree says about a position. A `complete` or a `partial` one is neither mate nor
 // stalemate, so the side to move has a legal move, even if none is listed.
@@ -46,9 +47,9 @@ pub TreeError is Shown {
   fn text(self) -> Text {
     match self {
       :no_moves => "a position with no legal moves has to be marked mate or stalemate"
-      :repeated_move(label) => "{label} is listed twice in one position"
+      :repeated_move(label) => "{shown(label)} is listed twice in one position"
       :line_too_long => "a line of play is longer than {max_line_length} half-moves"
-      :intended_not_listed(label) => "the intended move {label} isn't among the first moves"
+      :intended_not_listed(label) => "the intended move {shown(label)} isn't among the first moves"
     }
   }
 }

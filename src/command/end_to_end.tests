@@ -9,9 +9,14 @@ import ./main
 import ../model { model_audit }
 import ../tree { Position, Problem }
 
-// These are the unsafe characters in the drawn labels.
-fn safe(text: Str) -> Text {
-  text.replace("\u{1b}", "\u{fffd}").replace("\u{202e}", "\u{fffd}")
+// These are the drawn labels that aren't plain words.
+fn with_quotes(text: Str) -> Text {
+  text
+    .replace("\"", `"\""`)
+    .replace("Kg8,Kh8", `"Kg8,Kh8"`)
+    .replace("\u{1b}[2J", `"\u{1b}[2J"`)
+    .replace("\u{202e}5hQ", `"\u{202e}5hQ"`)
+    .replace("a\u{200b}b", `"a\u{200b}b"`)
 }
 
 fn numbered(line: [Text]) -> Text {
@@ -97,7 +102,7 @@ fn expected_run(problem: Problem, truth: Audit) -> CommandResult {
       :unsound => 1
       :withheld(_) => 3
     },
-    stdout: safe(lines.join("\n")) + "\n",
+    stdout: with_quotes(lines.join("\n")) + "\n",
   }
 }
 
