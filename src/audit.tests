@@ -1,3 +1,4 @@
+import tasks
 import ./notation
 
 // Audits a mate in 2 whose intended key is K.
@@ -34,4 +35,16 @@ test "a move whose class is withheld doesn't block the verdict if it's refuted" 
   expect found.soundness == :sound
   expect found.first_moves[0].class == :settled(:key)
   expect found.first_moves[1].class is :withheld(_, _)
+}
+
+test "a long line with many gaps at its end doesn't keep one cook from settling the verdict" {
+  gaps = List.filled_by(1000, at => "m{at} some \{}").join(" ")
+  line = "{`all { a `.repeat(3996)} all \{ {gaps} } {"}".repeat(3996)}"
+  text = "mate in 2000 intended K all \{ C mate K {line} }"
+  found = tasks.isolated(
+    limits: tasks.Limits { memory: 32 << 20 },
+    () => audit(notation.parse(text)).soundness,
+  )
+
+  expect found == :unsound
 }

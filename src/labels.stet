@@ -17,4 +17,6 @@ pub fn shown(label: Str) -> Text {
 
 fn is_plain(c: Char) -> Bool { is_visible(c) and c is not ' ' | ',' | '"' }
 
-fn is_visible(c: Char) -> Bool { unicode.is_printable(c) and not unicode.is_default_ignorable(c) }
+fn is_visible(c: Char) -> Bool {
+  unicode.is_printable(c) and not unicode.is_default_ignorable(c)
+}
