@@ -82,14 +82,16 @@ LF, CR, a vertical tab, a form feed, U+0085, U+2028 or U+2029.
 
 A line of play may have up to 4,000 half-moves, so that it fits on the stack. That holds for a tree
 that's built through the library too, where `Position.complete` and `Position.partial` fail with
-`line_too_long`. Time and memory grow with the tree and the report: two million moves take about a
-second, but naming two million gaps takes several seconds and 2 GB.
+`line_too_long`. Memory grows with the tree, and time with the tree and the report: two million moves
+take about a second and under 1 GB. The report names each gap and dual by its whole line, so a deep
+tree's can be thousands of times larger than its file.
 
 ## The library
 
 Add it to your project with `stet add PATH chess/auditor`. It does no input or output, and needs no
 grants. Read a `Problem` with `parse`, or build one, and pass it to `audit`. `render` words the
-result. auditor.stet lists all that's public.
+result, and `write_report` does so in pieces, for a report that may be too large to hold.
+auditor.stet lists all that's public.
 
 ```stet
 import chess/auditor { Move, Position, Problem }
@@ -103,7 +105,7 @@ fn main() {
   match auditor.audit(Problem.new(2, start, "Qh5")).soundness {
     :sound => Console.print("sound")
     :unsound => Console.print("unsound") // Ra8 cooks it, whatever becomes of Qh5.
-    :withheld(gaps) => for gap in gaps { Console.print("explore {gap.line}") }
+    :withheld(gaps) => for gap in gaps { Console.print("explore {gap.line.labels()}") }
   }
 }
 ```
@@ -144,4 +146,5 @@ marks are taken on trust. These are only tested:
 - Wording the report, and the exit codes. Drawn trees go from their text through the command, and
   all that it prints is compared with what the model says. With too many gaps for the model, it's
   compared with what the `Audit` says.
-- That a line of 4,000 half-moves fits on the stack, and that millions of moves take seconds.
+- That a line of 4,000 half-moves fits on the stack, that millions of moves take seconds, and that
+  memory is in proportion to the tree, however large its report is.

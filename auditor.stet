@@ -6,6 +6,7 @@ import ./src/audit as auditing
 import ./src/duals
 import ./src/first_moves
 import ./src/forcing
+import ./src/lines
 import ./src/notation
 import ./src/report
 import ./src/tree
@@ -29,7 +30,7 @@ pub type Answer = forcing.Answer
 pub type Duals = duals.Duals
 pub type Dual = duals.Dual
 pub type Gap = forcing.Gap
-pub type Line = forcing.Line
+pub type Line = lines.Line
 pub type Side = forcing.Side
 
 // Reads a problem in the format that README.md describes.
@@ -40,3 +41,6 @@ pub fn audit(problem: Problem) -> Audit { auditing.audit(problem) }
 
 // Words an audit for an editor.
 pub fn render(found: Audit) -> Text { report.render(found) }
+
+// Passes the same text to `add` in pieces, for a report that may be too large to hold.
+pub fn write_report<E>(found: Audit, add: fn(Str) fails E) fails E { report.write(found, add) }

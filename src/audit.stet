@@ -7,11 +7,13 @@ import ./first_moves {
   Class, FirstMove, class_is_exact, gaps_are_exact, refutations_fit, true_class,
 }
 import ./forcing {
-  Analysis, Gap, Turn, answer_is_final, are_open_gaps, has_open_gap, is_analysis_of, side_after,
+  Analysis, Gap, Place, Turn, answer_is_final, are_open_gaps, has_open_gap, is_analysis_of, names,
+  side_after,
 }
 import ./games {
   Game, are_alternatives, completes, could_change_verdict, is_key, is_sound, white_wins,
 }
+import ./lines { Line }
 import ./proofs/extremes { best_or_worst, extreme_decides }
 import ./proofs/gaps as gap_proofs { next_on, tipped, with_move }
 import ./tree { Problem }
@@ -119,7 +121,7 @@ fn soundness(start: Analysis, intended: Size) -> Soundness {
     }
   }
 
-  if is_open { :withheld(start.open_gaps([])) } else { :sound }
+  if is_open { :withheld(start.open_gaps(Line.empty())) } else { :sound }
 }
 
 spec fn verdict_fits(verdict: Soundness, game: Game, problem: Problem) -> Bool {
@@ -150,8 +152,8 @@ spec fn could_go_either_way(problem: Problem) -> Bool {
 
 spec fn are_verdict_gaps(gaps: [Gap], problem: Problem) -> Bool {
   opaque
-  gaps.size > 0 and every gap: Gap {
-    gaps.has(gap)
+  gaps.size > 0 and every gap: Place {
+    names(gaps, gap)
       == (gap.side == side_after(gap.line, true) and could_change_verdict(gap.line, problem))
   }
 }

@@ -1,4 +1,5 @@
 import tasks
+import ./drawn { line_of }
 import ./notation
 
 // Audits a mate in 2 whose intended key is K.
@@ -23,11 +24,11 @@ test "so does one refutation of the intended key" {
 }
 
 test "a possible cook or refutation withholds the verdict" {
-  expect verdict(`some { K mate }`) == :withheld([Gap { line: [], side: :white }])
+  expect verdict(`some { K mate }`) == :withheld([Gap { line: line_of([]), side: :white }])
   expect verdict(`all { K mate A all { a some {} } }`)
-    == :withheld([Gap { line: ["A", "a"], side: :white }])
+    == :withheld([Gap { line: line_of(["A", "a"]), side: :white }])
   expect verdict(`all { K some { a all { B mate } } }`)
-    == :withheld([Gap { line: ["K"], side: :black }])
+    == :withheld([Gap { line: line_of(["K"]), side: :black }])
 }
 
 test "a move whose class is withheld doesn't block the verdict if it's refuted" {

@@ -1,12 +1,19 @@
 // Draws problems at random and writes them as text, for other modules' tests.
 import random
 import ./forcing { Side }
+import ./lines { Line }
 import ./tree { Move, Position, Problem }
 
 // `gaps_left` keeps the model's brute force small. One position in `gap_odds` gets a gap.
 pub type Drawer { rng: random.Rng, gaps_left: Int = 0, gap_odds: Int = 4 }
 
 pub fn Drawer.new(seed: u64) -> Drawer { Drawer { rng: random.new(seed) } }
+
+pub fn line_of(labels: [Str]) -> Line {
+  var line = Line.empty()
+  for label in labels { line = line.then(label) }
+  line
+}
 
 pub fn other(side: Side) -> Side {
   if side is :white { :black } else { :white }

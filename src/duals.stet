@@ -3,12 +3,13 @@
 part proofs/search, proofs/duals, proofs/dual_gaps, proofs/no_dual_gaps
 
 import ./forcing {
-  Analysis, Branch, Gap, Line, Side, answer_is_final, is_analysis_of, is_open, side_after,
+  Analysis, Branch, Gap, Place, Side, answer_is_final, is_analysis_of, is_open, names, side_after,
 }
 import ./games {
   Game, Route, are_alternatives, completes, could_change_duals, is_dual_move, is_sure_dual,
   steps_of, white_wins,
 }
+import ./lines { Line, labels_of }
 import ./proofs/extremes { best_or_worst, extreme_decides }
 import ./proofs/gaps as gap_proofs { steered }
 import ./tree { Move, Position }
@@ -26,7 +27,7 @@ pub fn find(intended: Branch) -> Duals {
   claim every move: Move { duals_fit(result, intended, move) }
 
   var search = Search {}
-  search.follow(intended, is_certain: true)
+  search.follow(intended, Line.empty(), is_certain: true)
   prove every move: Move { duals_fit(search.found, intended, move) } by {
     search_is_right(search.found, intended, move)
   }
@@ -34,38 +35,33 @@ pub fn find(intended: Branch) -> Duals {
   search.found
 }
 
-type Search { line: Line = [], found: Duals = Duals {} }
+type Search { found: Duals = Duals {} }
   claim every dual in @found.proven { dual.moves.size >= 2 }
 
-// Follows a move if it may be part of the solution. `is_certain` says that the position before it
-// is proven to be in the solution.
-fn Search.follow(edit self, move: Branch, is_certain: Bool) {
-  claim @line == old @line and has_followed(@found, old @found, move, @line, is_certain)
+// Follows a move if it may be part of the solution. `line` leads to the position before it, and
+// `is_certain` says that this position is proven to be in the solution.
+fn Search.follow(edit self, move: Branch, line: Line, is_certain: Bool) {
+  claim has_followed(@found, old @found, move, labels_of(line), is_certain)
 
   if move.after.forces_mate is :no { return }
-
-  @line.push(move.label)
-  @visit(move.after, is_certain and move.after.forces_mate is :yes)
-  _ = @line.pop()
+  @visit(move.after, line.then(move.label), is_certain and move.after.forces_mate is :yes)
 }
 
-fn Search.visit(edit self, position: Analysis, is_certain: Bool) {
-  claim @line == old @line and has_visited(@found, old @found, position, @line, is_certain)
+fn Search.visit(edit self, position: Analysis, line: Line, is_certain: Bool) {
+  claim has_visited(@found, old @found, position, labels_of(line), is_certain)
 
   // An unlisted White move may win too, and an unlisted defense may allow two mates.
-  if position.mark is :partial {
-    @found.gaps.push(Gap { line: @line, side: position.turn.side })
-  }
+  if position.mark is :partial { @found.gaps.push(Gap { line, side: position.turn.side }) }
 
   if is_certain and position.turn.side is :white {
     moves = position.labels_with(:yes)
-    if moves.size >= 2 { @found.proven.push(Dual { line: @line, moves }) }
+    if moves.size >= 2 { @found.proven.push(Dual { line, moves }) }
   }
 
   for at, move in position.moves {
-    invariant has_visited_before(at, @found, old @found, position, @line, is_certain)
+    invariant has_visited_before(at, @found, old @found, position, labels_of(line), is_certain)
 
-    @follow(move, is_certain)
+    @follow(move, line, is_certain)
   }
 }
 
@@ -86,7 +82,9 @@ pub spec fn duals_fit(duals: Duals, branch: Branch, intended: Move) -> Bool {
 pub spec data Choice { line: List<Text>, label: Text }
 
 pub spec fn lists(duals: [Dual], choice: Choice) -> Bool {
-  any dual in duals { dual.line == choice.line and dual.moves.has(choice.label) }
+  any dual in duals {
+    labels_of(dual.line) == choice.line and dual.moves.has(choice.label)
+  }
 }
 
 // The duals hold just the moves that are part of a dual however the gaps are filled. White has
@@ -103,8 +101,8 @@ pub spec fn are_sure_duals(duals: [Dual], intended: Move, moves_left: Int) -> Bo
 
 pub spec fn are_dual_gaps(gaps: [Gap], intended: Move, moves_left: Int) -> Bool {
   opaque
-  every gap: Gap {
-    gaps.has(gap)
+  every gap: Place {
+    names(gaps, gap)
       == (gap.line.size > 0
         and gap.line[0] == intended.label
         and gap.side == side_after(gap.line, true)

@@ -2,12 +2,13 @@
 part proofs/first_moves, proofs/possible_classes, proofs/class_gaps
 
 import ./forcing {
-  Analysis, Answer, Branch, Gap, Side, answer_is_final, are_open_gaps, has_open_gap, is_analysis_of,
-  is_open, side_after,
+  Analysis, Answer, Branch, Gap, Place, Side, answer_is_final, are_open_gaps, has_open_gap,
+  is_analysis_of, is_open, names, side_after,
 }
 import ./games {
   Game, are_alternatives, completes, may_fail, may_win, refutation_count, white_wins,
 }
+import ./lines { Line }
 import ./proofs/extremes { answer_is_exact, best_or_worst, extreme_decides, outcome }
 import ./proofs/gaps as gap_proofs { next_on, tipped, with_move }
 import ./tree { Position }
@@ -52,7 +53,7 @@ pub fn classify(move: Branch, is_intended: Bool) -> FirstMove {
     class: if possible is [class] {
       :settled(class)
     } else {
-      :withheld(possible, move.after.open_gaps([move.label]))
+      :withheld(possible, move.after.open_gaps(Line.empty().then(move.label)))
     },
     refutations: move.after.labels_with(:no),
   }
@@ -120,8 +121,8 @@ pub spec fn could_be(class: Class, after: Position, is_intended: Bool, moves_lef
 pub spec fn gaps_are_exact(move: FirstMove, after: Position, moves_left: Int) -> Bool {
   opaque
   :withheld(_, gaps) = move.class else return true
-  gaps.size > 0 and every gap: Gap {
-    gaps.has(gap)
+  gaps.size > 0 and every gap: Place {
+    names(gaps, gap)
       == (gap.line.size > 0
         and gap.line[0] == move.label
         and gap.side == side_after(gap.line, true)

@@ -1,4 +1,5 @@
 import ./forcing { Turn, analyze }
+import ./drawn { line_of }
 import ./notation
 import ./tree { Position }
 
@@ -8,7 +9,7 @@ fn classified(mate_in: Int, position: Str) -> FirstMove {
   classify(analyze(problem.start, Turn.first(mate_in)).moves[0], false)
 }
 
-const after_k: Gap = Gap { line: ["K"], side: :black }
+fn after_k() -> Gap { Gap { line: line_of(["K"]), side: :black } }
 
 test "a move that forces mate is the key if it's intended, and otherwise a cook" {
   mate = Position.mate()
@@ -27,9 +28,9 @@ test "a try has exactly one refutation" {
 test "one refutation settles that a move fails, but not that it's a try" {
   unlisted = classified(2, `some { a stalemate }`)
   expect unlisted.forces_mate == :no
-  expect unlisted.class == :withheld([:try, :failure], [after_k])
+  expect unlisted.class == :withheld([:try, :failure], [after_k()])
   expect classified(2, `all { a stalemate b some {} }`).class
-    == :withheld([:try, :failure], [Gap { line: ["K", "b"], side: :white }])
+    == :withheld([:try, :failure], [Gap { line: line_of(["K", "b"]), side: :white }])
 }
 
 test "two refutations settle the class, whatever is unexplored" {
@@ -38,13 +39,13 @@ test "two refutations settle the class, whatever is unexplored" {
 
 test "one undecided defense can't make a move a plain failure" {
   expect classified(2, `all { a some {} }`).class
-    == :withheld([:cook, :try], [Gap { line: ["K", "a"], side: :white }])
-  expect classified(2, `some {}`).class == :withheld([:cook, :try, :failure], [after_k])
+    == :withheld([:cook, :try], [Gap { line: line_of(["K", "a"]), side: :white }])
+  expect classified(2, `some {}`).class == :withheld([:cook, :try, :failure], [after_k()])
 }
 
 test "in a mate in 1, every reply refutes" {
   expect classified(1, `all { a some {} }`).class == :settled(:try)
   expect classified(1, `some { a some {} b some {} }`).class == :settled(:failure)
   expect classified(1, each(`some {}`, `some { a some {} }`)).class
-    == :withheld([:try, :failure], [after_k])
+    == :withheld([:try, :failure], [after_k()])
 }

@@ -2,6 +2,7 @@
 part proofs/forcing
 
 import ./games { Game, completes, white_wins }
+import ./lines { Line, labels_of }
 import ./tree { Mark, Position }
 
 // `unknown` means that it depends on moves that aren't listed.
@@ -11,9 +12,6 @@ pub type Side = white | black
 
 // Who is to move, and how many more moves White may make.
 pub data Turn { side: Side, moves_left: Int }
-
-// The labels of the moves that lead from the start to a position.
-pub type Line = List<Text>
 
 // An unexplored branch: the moves of `side` at the end of `line` may not all be listed.
 pub data Gap { line: Line, side: Side }
@@ -73,28 +71,33 @@ pub fn Analysis.labels_with(self, answer: Answer) -> List<Text> {
 
 // Returns the gaps that could change how many of this position's moves succeed: its own unlisted
 // moves, and the gaps that leave a listed move's answer unknown. `line` leads to the position.
-pub fn Analysis.open_gaps(self, take line: Line) -> List<Gap> {
-  claim are_open_gaps(result, self, old line)
+pub fn Analysis.open_gaps(self, line: Line) -> List<Gap> {
+  claim are_open_gaps(result, self, labels_of(line))
 
-  var path = line, gaps = List<Gap>()
-  @add_open_gaps(edit path, edit gaps)
+  var gaps = List<Gap>()
+  @add_open_gaps(line, edit gaps)
   gaps
 }
 
-fn Analysis.add_open_gaps(self, edit line: Line, edit gaps: List<Gap>) {
-  claim line == old line
+fn Analysis.add_open_gaps(self, line: Line, edit gaps: List<Gap>) {
   claim gaps.size >= (old gaps).size + if has_open_gap(self) { 1 } else { 0 }
-  claim every gap: Gap {
-    gaps.has(gap) == ((old gaps).has(gap) or is_open_below(gap, self, line))
+  claim every gap: Place {
+    names(gaps, gap) == (names(old gaps, gap) or is_open_below(gap, self, labels_of(line)))
   }
 
   if @mark is :partial { gaps.push(Gap { line, side: @turn.side }) }
   for move in @moves {
-    if move.after.forces_mate is not :unknown { continue }
-    line.push(move.label)
-    move.after.add_open_gaps(edit line, edit gaps)
-    _ = line.pop()
+    if move.after.forces_mate is :unknown {
+      move.after.add_open_gaps(line.then(move.label), edit gaps)
+    }
   }
+}
+
+// A gap as claims speak of it, with its line's labels in a list.
+pub spec data Place { line: List<Text>, side: Side }
+
+pub spec fn names(gaps: [Gap], place: Place) -> Bool {
+  any gap in gaps { labels_of(gap.line) == place.line and gap.side == place.side }
 }
 
 // The side that's to move at the end of a line from a position.

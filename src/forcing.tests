@@ -1,3 +1,4 @@
+import ./drawn { line_of }
 import ./notation
 
 // The position after White's first move.
@@ -45,6 +46,8 @@ test "a gap after White's last move is too late to matter" {
 
 test "only the gaps below unknown moves are named" {
   position = after_first_move(`some { a some { B mate } c all { D some { e mate } F some {} } }`)
-  expect analyze(position, Turn.first(3).next()).open_gaps(["K"])
-    == [Gap { line: ["K"], side: :black }, Gap { line: ["K", "c", "F"], side: :black }]
+  expect analyze(position, Turn.first(3).next()).open_gaps(line_of(["K"])) == [
+    Gap { line: line_of(["K"]), side: :black },
+    Gap { line: line_of(["K", "c", "F"]), side: :black },
+  ]
 }

@@ -5,7 +5,8 @@ import ./audit { Audit }
 import ./drawn { Drawer, other }
 import ./duals { Dual, Duals }
 import ./first_moves { Class, FirstMove }
-import ./forcing { Gap, Line, Side }
+import ./forcing { Gap, Side }
+import ./lines { Line }
 import ./tree { Position, Problem }
 
 // A position of a fully explored game, and the move that led to it. One with no replies is a mate
@@ -40,7 +41,7 @@ fn duals_after(move: Game, n: Int, line: Line) -> List<Dual> {
   var found = List<Dual>()
   if not wins(move, n) { return found }
   for defense in move.replies {
-    here: Line = line + [move.label, defense.label]
+    here = line.then(move.label).then(defense.label)
     winners = defense.replies.filter(next => wins(next, n - 1))
     if winners.size > 1 {
       found.push(Dual { line: here, moves: winners.map(next => next.label) })
@@ -74,7 +75,7 @@ data Hole { gap: Gap, fillings: List<List<Game>> }
 
 // Lists every gap, whether it matters or not, with a position's own before those below it.
 fn holes_in(position: Position, side: Side, line: Line) -> List<Hole> {
-  below = position.moves.flat_map(move => holes_in(move.after, other(side), line + [move.label]))
+  below = position.moves.flat_map(move => holes_in(move.after, other(side), line.then(move.label)))
   if position.mark is not :partial { return below }
   [Hole { gap: Gap { line, side }, fillings: fillings(side, position.moves.size > 0) }] + below
 }
@@ -91,7 +92,7 @@ fn filled(label: Str, position: Position, edit extras: List<List<Game>>) -> Game
 data Futures { holes: List<Hole>, strides: List<Int>, games: List<Game> }
 
 fn futures_of(start: Position) -> Futures {
-  holes = holes_in(start, :white, [])
+  holes = holes_in(start, :white, Line.empty())
   var strides = List<Int>(), count = 1
   for hole in holes {
     strides.push(count)
@@ -160,7 +161,7 @@ pub fn model_audit(problem: Problem) -> Audit {
   n = problem.mate_in
   intended = problem.start.moves[problem.intended].label
   verdicts = futures.games.map(game => is_sound(game, n, intended))
-  lists = futures.games.map(game => duals_after(game.replies[problem.intended], n, []))
+  lists = futures.games.map(game => duals_after(game.replies[problem.intended], n, Line.empty()))
   Audit {
     soundness: if not verdicts.has(false) {
       :sound
@@ -204,7 +205,7 @@ test "so it does for long and wide solutions" {
     found = checked_audit(drawer.long_problem(most_gaps: 3))
     seen.extend(features(found))
     for dual in found.duals.proven {
-      deepest_dual = max(deepest_dual, dual.line.size)
+      deepest_dual = max(deepest_dual, dual.line.labels().size)
       most_choices = max(most_choices, dual.moves.size)
     }
 
@@ -213,7 +214,7 @@ test "so it does for long and wide solutions" {
     }
 
     if found.soundness is :withheld(gaps) {
-      for gap in gaps { deepest_gap = max(deepest_gap, gap.line.size) }
+      for gap in gaps { deepest_gap = max(deepest_gap, gap.line.labels().size) }
     }
   }
 

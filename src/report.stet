@@ -2,18 +2,35 @@
 import ./audit { Audit }
 import ./duals { Duals }
 import ./first_moves { Class, FirstMove }
-import ./forcing { Gap, Line }
+import ./forcing { Gap }
 import ./labels { shown }
 
 pub fn render(found: Audit) -> Text {
-  verdict_text(found) + "\n" + first_moves_text(found) + "\n" + duals_text(found.duals)
+  var text = ""
+  write(found, piece => text.add(piece))
+  text
 }
 
-fn verdict_text(found: Audit) -> Text {
+// Passes the report to `add` a line or so at a time, since all of it may not fit in memory.
+pub fn write<E>(found: Audit, add: fn(Str) fails E) {
+  write_verdict(found, add)
+  write_first_moves(found, add)
+  write_duals(found.duals, add)
+}
+
+fn write_verdict<E>(found: Audit, add: fn(Str) fails E) {
   match found.soundness {
-    :sound => "Verdict: sound\n"
-    :unsound => "Verdict: unsound\n" + found.first_moves.filter_map(move => flaw(move)).join("")
-    :withheld(gaps) => "Verdict: withheld\n" + gaps_text(gaps, "  ")
+    :sound => add("Verdict: sound\n")
+    :unsound => {
+      add("Verdict: unsound\n")
+      for move in found.first_moves {
+        if flaw(move) is some(text) { add(text) }
+      }
+    }
+    :withheld(gaps) => {
+      add("Verdict: withheld\n")
+      write_gaps(gaps, "  ", add)
+    }
   }
 }
 
@@ -26,19 +43,20 @@ fn flaw(move: FirstMove) -> Text? {
   none
 }
 
-fn first_moves_text(found: Audit) -> Text {
-  var text = "First moves:\n"
+fn write_first_moves<E>(found: Audit, add: fn(Str) fails E) {
+  add("\nFirst moves:\n")
   for move in found.first_moves {
-    text += "  {shown(move.label)}{if move.is_intended { " (intended)" } else { "" }}: "
-    text += match move.class {
-      :settled(class) => "{class.name}{reason(move)}\n"
-      :withheld(possible, gaps) =>
-        "withheld ({alternatives(possible)}){reason(move)}\n" + gaps_text(gaps, "    ")
+    add("  {shown(move.label)}{if move.is_intended { " (intended)" } else { "" }}: ")
+    match move.class {
+      :settled(class) => add("{class.name}{reason(move)}\n")
+      :withheld(possible, gaps) => {
+        add("withheld ({alternatives(possible)}){reason(move)}\n")
+        write_gaps(gaps, "    ", add)
+      }
     }
   }
 
-  if found.may_have_other_first_moves { text += "  and perhaps others, which aren't listed\n" }
-  text
+  if found.may_have_other_first_moves { add("  and perhaps others, which aren't listed\n") }
 }
 
 fn alternatives(classes: [Class]) -> Text { classes.map(class => "{class.name}").join(" or ") }
@@ -50,31 +68,32 @@ fn reason(move: FirstMove) -> Text {
   if move.class is :settled(:failure) { ", stalemate" } else { "" }
 }
 
-fn duals_text(duals: Duals) -> Text {
+fn write_duals<E>(duals: Duals, add: fn(Str) fails E) {
   if duals.proven.is_empty() {
-    if duals.gaps.is_empty() { return "Duals: none\n" }
-    return "Duals: withheld\n" + gaps_text(duals.gaps, "  ")
+    add(if duals.gaps.is_empty() { "\nDuals: none\n" } else { "\nDuals: withheld\n" })
+  } else {
+    add(if duals.gaps.is_empty() { "\nDuals:\n" } else { "\nDuals, and perhaps more:\n" })
   }
 
-  var text = if duals.gaps.is_empty() { "Duals:\n" } else { "Duals, and perhaps more:\n" }
   for dual in duals.proven {
-    text += "  after {line_text(dual.line)}: {label_list(dual.moves)}\n"
+    add("  after {line_text(dual.line.labels())}: {label_list(dual.moves)}\n")
   }
 
-  text + gaps_text(duals.gaps, "  ")
+  write_gaps(duals.gaps, "  ", add)
 }
 
-fn gaps_text(gaps: [Gap], indent: Str) -> Text {
-  gaps.map(gap => "{indent}unexplored: {gap_text(gap)}\n").join("")
+fn write_gaps<E>(gaps: [Gap], indent: Str, add: fn(Str) fails E) {
+  for gap in gaps { add("{indent}unexplored: {gap_text(gap)}\n") }
 }
 
 fn gap_text(gap: Gap) -> Text {
-  if gap.line.is_empty() { return "White's first moves" }
-  "{if gap.side is :white { "White" } else { "Black" }}'s moves after {line_text(gap.line)}"
+  line = gap.line.labels()
+  if line.is_empty() { return "White's first moves" }
+  "{if gap.side is :white { "White" } else { "Black" }}'s moves after {line_text(line)}"
 }
 
 // Numbers White's moves, as in "1.Qh5 Kg8 2.Qf7".
-fn line_text(line: Line) -> Text {
+fn line_text(line: [Text]) -> Text {
   var text = ""
   for at, label in line {
     if at > 0 { text += " " }

@@ -26,10 +26,10 @@ fn numbered(line: [Text]) -> Text {
 }
 
 fn gap_lines(gaps: [Gap], indent: Str) -> List<Text> {
-  gaps.map(gap => match gap.line.size {
+  gaps.map(gap => match gap.line.labels().size {
     0 => "{indent}unexplored: White's first moves"
-    size if size % 2 == 0 => "{indent}unexplored: White's moves after {numbered(gap.line)}"
-    else => "{indent}unexplored: Black's moves after {numbered(gap.line)}"
+    size if size % 2 == 0 => "{indent}unexplored: White's moves after {numbered(gap.line.labels())}"
+    else => "{indent}unexplored: Black's moves after {numbered(gap.line.labels())}"
   })
 }
 
@@ -92,7 +92,7 @@ fn expected_run(problem: Problem, truth: Audit) -> CommandResult {
 
   lines.append(["", duals_heading(truth.duals.proven.size > 0, truth.duals.gaps.size > 0)])
   for dual in truth.duals.proven {
-    lines.push("  after {numbered(dual.line)}: {dual.moves.join(", ")}")
+    lines.push("  after {numbered(dual.line.labels())}: {dual.moves.join(", ")}")
   }
 
   lines.append(gap_lines(truth.duals.gaps, "  "))

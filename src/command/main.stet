@@ -2,7 +2,7 @@
 //
 // Prints the audit of the problem in the named file, or in standard input if there's none. It
 // uses only the library's public module, so other programs can do all that it does.
-import auditor { Soundness }
+import auditor { Audit, Soundness }
 import cli
 import io
 import system
@@ -14,6 +14,7 @@ data Options { file: cli.FileOrDash? }
 Options is cli.Cli { file as "FILE" }
 
 const error_code: u8 = 2
+const write_size = 64 << 10
 
 table exit_code(soundness: Soundness) -> u8 {
   :sound       => 0
@@ -28,6 +29,20 @@ fn report_error(message: Str) -> u8 {
 
 fn read_input(file: cli.FileOrDash?) -> List<u8> { io.reader_or_stdin(file?.path()).read_all() }
 
+// `io.with_stdout` would buffer too, but picks its own exit code if the output is lost.
+fn print_report(found: Audit) {
+  var pending = ""
+  auditor.write_report(found, piece => {
+    pending.add(piece)
+    if pending.size >= write_size {
+      io.write_stdout(pending)
+      pending.clear()
+    }
+  })
+
+  io.write_stdout(pending)
+}
+
 fn main() -> u8 {
   options = cli.read<Options>("audit") catch e { return cli.report(e) }
   input = read_input(options.file) catch e { return report_error("{e}") }
@@ -37,9 +52,7 @@ fn main() -> u8 {
   }
 
   found = auditor.audit(problem)
-  io.write_stdout(auditor.render(found)) catch e {
-    return report_error("the report is incomplete: {e}")
-  }
+  print_report(found) catch e { return report_error("the report is incomplete: {e}") }
 
   exit_code(found.soundness)
 }

@@ -38,9 +38,23 @@ test "input that can't be read gets no report" with scenarios {
   })
 }
 
+// Its report takes several writes.
+fn wide_problem() -> Text {
+  "mate in 1 intended K all \{ K mate {List.filled_by(6000, at => "m{at} stalemate").join(" ")} }"
+}
+
+test "a long report is printed whole" with scenarios {
+  with_tool(() => {
+    report = auditor.render(auditor.audit(auditor.parse(wide_problem())))
+    expect report.size > 2 * write_size
+    expect run_command("", input: wide_problem()) == CommandResult { stdout: report }
+  })
+}
+
 test "a report that's lost doesn't exit with a verdict" with scenarios {
   with_tool(() => {
-    process = start_command("in")
+    write_file("wide", wide_problem())
+    process = start_command(each("in", "wide"))
     process.close_output()
     expect process.wait_for_exit(1m) == 2
   })

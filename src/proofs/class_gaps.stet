@@ -32,8 +32,8 @@ proof fn class_gaps_are_right(
       gap_proofs.unknown_has_a_gap(defense.after, position.moves[at].after, true, moves_left)
     }
 
-    prove every gap: Gap {
-      gaps.has(gap)
+    prove every gap: Place {
+      names(gaps, gap)
         == (gap.line.size > 0
           and gap.line[0] == move.label
           and gap.side == side_after(gap.line, true)
@@ -41,7 +41,7 @@ proof fn class_gaps_are_right(
     } by {
       if gap.line.size > 0 and gap.line[0] == move.label {
         rest = gap.line[1..]
-        if gaps.has(gap) {
+        if names(gaps, gap) {
           gap_proofs.side_is_right(rest, gap.side, after, position, false, moves_left)
           open_gap_changes_class(rest, gap.side, after, position, move.is_intended, moves_left)
         } else if gap.side == side_after(gap.line, true) {

@@ -18,15 +18,15 @@ spec fn leads_on(line: [Text], side: Side, move: Branch) -> Bool {
 }
 
 // In these three, `line` leads from the start to the analyzed position, or to the move.
-spec fn is_reached_below(gap: Gap, analysis: Analysis, line: [Text]) -> Bool {
+spec fn is_reached_below(gap: Place, analysis: Analysis, line: [Text]) -> Bool {
   line.is_prefix_of(gap.line) and is_reached(gap.line[line.size..], gap.side, analysis)
 }
 
-spec fn is_reached_after(gap: Gap, move: Branch, line: [Text]) -> Bool {
+spec fn is_reached_after(gap: Place, move: Branch, line: [Text]) -> Bool {
   move.after.forces_mate is not :no and is_reached_below(gap, move.after, line + [move.label])
 }
 
-spec fn is_reached_before(end: Int, gap: Gap, analysis: Analysis, line: [Text]) -> Bool {
+spec fn is_reached_before(end: Int, gap: Place, analysis: Analysis, line: [Text]) -> Bool {
   (analysis.mark is :partial and gap.line == line and gap.side == analysis.turn.side)
     or any at, move in analysis.moves { at < end and is_reached_after(gap, move, line) }
 }
@@ -34,11 +34,11 @@ spec fn is_reached_before(end: Int, gap: Gap, analysis: Analysis, line: [Text]) 
 proof fn dual_gaps_are_right(gaps: [Gap], branch: Branch, intended: Move, moves_left: Int) {
   require branch.label == intended.label,
     is_analysis_of(branch.after, intended.after, false, moves_left)
-  require every gap: Gap { gaps.has(gap) == is_reached_after(gap, branch, []) }
+  require every gap: Place { names(gaps, gap) == is_reached_after(gap, branch, []) }
   claim are_dual_gaps(gaps, intended, moves_left)
 
-  prove every gap: Gap {
-    gaps.has(gap)
+  prove every gap: Place {
+    names(gaps, gap)
       == (gap.line.size > 0
         and gap.line[0] == intended.label
         and gap.side == side_after(gap.line, true)
@@ -46,7 +46,7 @@ proof fn dual_gaps_are_right(gaps: [Gap], branch: Branch, intended: Move, moves_
   } by {
     if gap.line.size > 0 and gap.line[0] == intended.label {
       rest = gap.line[1..]
-      if gaps.has(gap) {
+      if names(gaps, gap) {
         reached_gap_changes_duals(rest, gap.side, branch.after, intended.after, moves_left)
       } else if gap.side == side_after(gap.line, true) {
         other_gap_keeps_duals(rest, branch.after, intended.after, moves_left)

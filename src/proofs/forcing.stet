@@ -4,7 +4,7 @@ part of forcing
 // `line` leads from the start to the analyzed position.
 pub spec fn are_open_gaps(gaps: [Gap], analysis: Analysis, line: [Text]) -> Bool {
   (gaps.size > 0 or not has_open_gap(analysis))
-    and every gap: Gap { gaps.has(gap) == is_open_below(gap, analysis, line) }
+    and every gap: Place { names(gaps, gap) == is_open_below(gap, analysis, line) }
 }
 
 pub spec fn has_open_gap(analysis: Analysis) -> Bool {
@@ -27,6 +27,6 @@ pub spec fn is_open(line: [Text], side: Side, analysis: Analysis) -> Bool {
 }
 
 // The same for a gap, where `line` leads from the start to the analyzed position.
-pub spec fn is_open_below(gap: Gap, analysis: Analysis, line: [Text]) -> Bool {
+pub spec fn is_open_below(gap: Place, analysis: Analysis, line: [Text]) -> Bool {
   line.is_prefix_of(gap.line) and is_open(gap.line[line.size..], gap.side, analysis)
 }

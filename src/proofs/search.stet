@@ -12,8 +12,8 @@ spec fn has_followed(
     lists(found.proven, choice)
       == (lists(before.proven, choice) or (is_certain and is_proven_after(choice, move, line)))
   })
-    and (every gap: Gap {
-      found.gaps.has(gap) == (before.gaps.has(gap) or is_reached_after(gap, move, line))
+    and (every gap: Place {
+      names(found.gaps, gap) == (names(before.gaps, gap) or is_reached_after(gap, move, line))
     })
     and found.gaps.size >= before.gaps.size + if leads_to_a_gap(move) { 1 } else { 0 }
 }
@@ -29,8 +29,8 @@ spec fn has_visited(
     lists(found.proven, choice)
       == (lists(before.proven, choice) or (is_certain and is_proven_below(choice, position, line)))
   })
-    and (every gap: Gap {
-      found.gaps.has(gap) == (before.gaps.has(gap) or is_reached_below(gap, position, line))
+    and (every gap: Place {
+      names(found.gaps, gap) == (names(before.gaps, gap) or is_reached_below(gap, position, line))
     })
     and found.gaps.size >= before.gaps.size + if reaches_a_gap(position) { 1 } else { 0 }
 }
@@ -51,8 +51,9 @@ spec fn has_visited_before(
       == (lists(before.proven, choice)
         or (is_certain and is_proven_before(end, choice, position, line)))
   })
-    and (every gap: Gap {
-      found.gaps.has(gap) == (before.gaps.has(gap) or is_reached_before(end, gap, position, line))
+    and (every gap: Place {
+      names(found.gaps, gap)
+        == (names(before.gaps, gap) or is_reached_before(end, gap, position, line))
     })
     and found.gaps.size >= before.gaps.size + if has_gap { 1 } else { 0 }
 }

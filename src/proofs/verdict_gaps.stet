@@ -23,11 +23,11 @@ proof fn verdict_gaps_are_right(
     )
   }
 
-  prove every gap: Gap {
-    gaps.has(gap)
+  prove every gap: Place {
+    names(gaps, gap)
       == (gap.side == side_after(gap.line, true) and could_change_verdict(gap.line, problem))
   } by {
-    if gaps.has(gap) {
+    if names(gaps, gap) {
       gap_proofs.side_is_right(gap.line, gap.side, start, problem.start, true, problem.mate_in)
       open_gap_changes_verdict(gap, verdict, start, problem)
     } else if gap.side == side_after(gap.line, true) {
@@ -37,7 +37,12 @@ proof fn verdict_gaps_are_right(
 }
 
 // Starts from a game in which the problem is sound, and lets the gap alone spoil it.
-proof fn open_gap_changes_verdict(gap: Gap, verdict: Soundness, start: Analysis, problem: Problem) {
+proof fn open_gap_changes_verdict(
+  gap: Place,
+  verdict: Soundness,
+  start: Analysis,
+  problem: Problem,
+) {
   require is_analysis_of(start, problem.start, true, problem.mate_in)
   require is_verdict_on(verdict, start, problem.intended), verdict is :withheld(_)
   require forcing.is_open(gap.line, gap.side, start)
