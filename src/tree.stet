@@ -54,9 +54,17 @@ pub TreeError is Shown {
   }
 }
 
-pub fn Position.mate() -> Position { Position { mark: :mate, moves: [] } }
+pub fn Position.mate() -> Position {
+  claim result.mark is :mate
 
-pub fn Position.stalemate() -> Position { Position { mark: :stalemate, moves: [] } }
+  Position { mark: :mate, moves: [] }
+}
+
+pub fn Position.stalemate() -> Position {
+  claim result.mark is :stalemate
+
+  Position { mark: :stalemate, moves: [] }
+}
 
 // A position whose legal moves are exactly these.
 pub fn Position.complete(take moves: List<Move>) -> Position fails TreeError {
