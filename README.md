@@ -117,7 +117,8 @@ An `Audit` also has `first_moves`, each with its class and refutations, and `dua
 
 These are proved of what `audit` returns, for every tree and every way of filling its gaps.
 A branch *could change* an answer if two fillings that differ only there give different answers.
-The claims are at the top of `audit` in src/audit.stet, and src/games.stet defines the game.
+The claims are at the top of `audit` in src/audit.stet, which the public `audit` just calls, and
+src/games.stet defines the game.
 
 - A verdict of sound or unsound is right, however the gaps are filled. It's withheld only if one
   filling makes the problem sound and another makes it unsound.
@@ -142,9 +143,12 @@ marks are taken on trust. These are only tested:
   twice. The whole `Audit` is compared with a brute-force model's, on 2,000 small trees and on
   hundreds that reach a mate in 16 and 12 moves in a position. Those have at most four gaps.
 - Reading the format. Drawn trees are written with odd labels, spaces and comments, and have to read
-  back the same. They have to be refused if they're cut short or have a flaw put in.
+  back the same. They have to be refused if they're cut short or have a flaw put in, and an error
+  has to point at a wrong mark. Every Unicode space and line break is tried.
 - Wording the report, and the exit codes. Drawn trees go from their text through the command, and
   all that it prints is compared with what the model says. With too many gaps for the model, it's
-  compared with what the `Audit` says.
+  compared with what the `Audit` says. Drawn labels have to be readable wherever they're printed.
+- The public module, auditor.stet. The command uses nothing else, and the example above is run in a
+  project of its own.
 - That a line of 4,000 half-moves fits on the stack, that millions of moves take seconds, and that
   memory is in proportion to the tree, however large its report is.
