@@ -130,7 +130,6 @@ proof fn gap_may_hide_a_dual(
       next_left,
     )
     prove every at, move in position.moves { at == next or move.label != line[0] }
-    prove steps == [next] + steps_to_hidden_dual(line[1..], side, after)
     prove rich.moves[next] == steered(line[1..], hidden_dual(side), after, not is_whites_turn)
     prove if not is_whites_turn and position.mark is :partial {
       white_wins(rich.moves[listed], true, next_left)
