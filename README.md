@@ -48,8 +48,8 @@ Duals, and perhaps more:
   unexplored: White's moves after 1.Qh5 g6
 ```
 
-A label is printed in quotes if it's empty or has a space, a comma, a quote or an invisible character
-in it, as in `"Kg8,Kh8"` and `"K\u{200b}"`.
+A label is printed in quotes if it's empty or has a space, a comma, a quote or an invisible
+character in it, as in `"Kg8,Kh8"` and `"K\u{200b}"`.
 
 The exit code is 0 for sound, 1 for unsound, 3 for a withheld verdict, and 2 for an error.
 
@@ -82,9 +82,9 @@ LF, CR, a vertical tab, a form feed, U+0085, U+2028 or U+2029.
 
 A line of play may have up to 4,000 half-moves, so that it fits on the stack. That holds for a tree
 that's built through the library too, where `Position.complete` and `Position.partial` fail with
-`line_too_long`. Memory grows with the tree, and time with the tree and the report: two million moves
-take about a second and under 1 GB. The report names each gap and dual by its whole line, so a deep
-tree's can be thousands of times larger than its file.
+`line_too_long`. Memory grows with the tree, and time with the tree and the report: two million
+moves take about a second and under 1 GB. The report names each gap and dual by its whole line, so a
+deep tree's can be thousands of times larger than its file.
 
 ## The library
 
